@@ -1,0 +1,25 @@
+# Notes
+
+## Open questions
+SPEC.md is a brief, so these were decided without the owner.
+
+- **Where does the package stop?** It works on one point for each carrier of each symbol. The
+  modem chip below it does the FFT, finds the start of a frame and the mains' zero crossing, and
+  corrects each carrier's gain and phase.
+- **Do both directions need maps?** Only readings, from a meter to the hub, use them. What the hub
+  sends is short, and always travels in the fallback mode, so a meter stores one set of maps and
+  never has to measure anything.
+- **How tiny is a meter's memory?** Each meter says how many maps it has room for, from 1 to 16.
+- **How large is the safety margin?** The hub chooses, and it's 3 dB by default.
+- **Should frames be signed?** They aren't. Checksums catch noise, but anyone on the wire could
+  forge a reading or a map.
+
+## Rules that must always hold
+1. No carrier is given more bits than its measured quality allows after the safety margin, in any
+   part of the mains cycle.
+2. A merged map is never bolder than either original.
+3. A meter is never given more maps than it has room for.
+4. A frame that names an unknown map is refused.
+5. Map changes travel in the fallback mode, and a meter takes one whole or not at all.
+6. A reading arrives as it was sent, or is refused.
+7. Whatever was lost or forgotten, the two ends can still talk in the fallback mode.

@@ -1,0 +1,3 @@
+// A power-line link between a hub and its meters.
+
+pub module
