@@ -1,0 +1,15 @@
+// The grid of frequency and time that both ends share.
+//
+// There are 64 carriers, 1 kHz apart, from 31 to 94 kHz. A symbol lasts 1.25 ms with its guard
+// interval, so a cycle of the 50 Hz mains has 16 slots of one symbol each. Slot 0 begins at the
+// rising zero crossing.
+
+pub const carriers = 64
+pub const slots = 16
+
+// The most bits that a carrier holds in one symbol, which makes it 1024-QAM.
+pub const max_bits = 10
+
+pub type Carrier = Int where 0 <= it < carriers
+pub type Slot = Int where 0 <= it < slots
+pub type Bits = Int where 0 <= it <= max_bits

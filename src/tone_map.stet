@@ -1,0 +1,68 @@
+// A tone map says how many bits each carrier holds during one symbol.
+
+must not panic
+
+import ./band { Bits, Carrier, carriers, max_bits }
+
+pub const map_size = carriers / 2
+
+// Carrier c is in the low half of byte c, and carrier 32 + c is in the high half, so that a map can
+// be unpacked without shuffling. A map has this same form on the wire.
+pub type ToneMap { pub readonly packed: [u8; map_size] } where is_in_range(packed)
+
+pub ToneMap is Equal
+
+fn is_in_range(packed: [u8; map_size]) -> Bool {
+  packed.all(pair => pair % 16 <= max_bits and pair / 16 <= max_bits)
+}
+
+pub fn ToneMap.of(bits: [Bits; carriers]) -> ToneMap {
+  claim every carrier in 0..carriers { result.bits(carrier) == bits[carrier] }
+
+  var packed = [u8(0); map_size]
+  for at in 0..map_size { packed[at] = u8(bits[at] + 16 * bits[map_size + at]) }
+  ToneMap { packed }
+}
+
+// Returns none if the bytes give some carrier more bits than any constellation has.
+pub fn ToneMap.from_packed(packed: [u8; map_size]) -> ToneMap? {
+  if is_in_range(packed) { ToneMap { packed } } else { none }
+}
+
+pub fn ToneMap.bits(self, carrier: Carrier) -> Bits {
+  if carrier < map_size {
+    Int(@packed[carrier] % 16)
+  } else {
+    Int(@packed[carrier - map_size] / 16)
+  }
+}
+
+pub fn ToneMap.bits_per_symbol(self) -> Int {
+  claim 0 <= result <= carriers * max_bits
+
+  var total = 0
+  for pair in @packed { total += Int(pair % 16 + pair / 16) }
+  total
+}
+
+// Returns the boldest map that's safe wherever either of the two is used.
+pub fn ToneMap.merged_with(self, other: ToneMap) -> ToneMap {
+  claim result.is_no_bolder_than(self) and result.is_no_bolder_than(other)
+
+  // It gives up nothing that both could carry.
+  claim every carrier in 0..carriers {
+    result.bits(carrier) == min(@bits(carrier), other.bits(carrier))
+  }
+
+  var packed = [u8(0); map_size]
+  for at in 0..map_size {
+    (ours, theirs) = (@packed[at], other.packed[at])
+    packed[at] = min(ours % 16, theirs % 16) + 16 * min(ours / 16, theirs / 16)
+  }
+
+  ToneMap { packed }
+}
+
+pub spec fn ToneMap.is_no_bolder_than(self, other: ToneMap) -> Bool {
+  every carrier in 0..carriers { @bits(carrier) <= other.bits(carrier) }
+}
