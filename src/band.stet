@@ -13,3 +13,12 @@ pub const max_bits = 10
 pub type Carrier = Int where 0 <= it < carriers
 pub type Slot = Int where 0 <= it < slots
 pub type Bits = Int where 0 <= it <= max_bits
+
+// What's on the wire during one slot: a point in the plane for each carrier.
+pub data Symbol { in_phase: [i16; carriers], quadrature: [i16; carriers] }
+
+// The RMS size of a point as it's sent, whatever its constellation. The range of an i16 leaves
+// 18 dB above that for noise.
+pub const amplitude = 4096
+
+pub const silence = Symbol { in_phase: [0; carriers], quadrature: [0; carriers] }
