@@ -3,11 +3,18 @@
 
 must not panic
 
+import crc
 import ./band { Slot, carriers, max_bits, slots }
-import ./tone_map { ToneMap }
+import ./tone_map { ToneMap, map_size }
 
 // How many maps a meter can store.
 pub type Room = Int where 1 <= it <= slots
+
+// What a frame calls the plan that it was spread by. A header has 12 bits for it, and keeps 0 for
+// the fallback mode.
+pub type PlanName = Int where 1 <= it <= max_name
+
+const max_name = 4095
 
 pub type Plan { pub readonly maps: List<ToneMap>, map_numbers: [u8; slots] }
   where 1 <= maps.size <= slots and map_numbers.all(number => number < maps.size)
@@ -42,6 +49,75 @@ pub fn Plan.bits_per_cycle(self) -> Int {
   for slot in 0..slots { total += @map_for(slot).bits_per_symbol() }
   total
 }
+
+// The name is a hash of the contents and not a serial number, which a hub that restarted would give
+// out again for a different plan.
+pub fn Plan.name(self) -> PlanName {
+  var sum = crc.crc32(0, @map_numbers)
+  for map in @maps { sum = crc.crc32(sum, map.packed) }
+  1 + Int(sum % max_name)
+}
+
+pub fn encoded_size(map_count: Room) -> Size { slots + map_count * map_size }
+
+// Returns a byte for each slot, which is the number of its map, and then the maps.
+pub fn Plan.encode(self) -> List<u8> {
+  claim @is_encoded_by(result)
+
+  var bytes = List.filled(encoded_size(@maps.size), u8(0))
+  bytes[..slots].copy_from(@map_numbers)
+  for number, map in @maps {
+    invariant bytes.size == encoded_size(@maps.size) and bytes[..slots] == @map_numbers
+    invariant every done in 0..number { map_bytes(bytes, done) == @maps[done].packed }
+
+    start = slots + number * map_size
+    bytes[start..start + map_size].copy_from(map.packed)
+  }
+
+  bytes
+}
+
+pub fn Plan.decode(bytes: [u8]) -> Plan? {
+  claim if result is some(plan) { plan.is_encoded_by(bytes) }
+  claim if result is none {
+    every plan: Plan { not plan.is_encoded_by(bytes) }
+  }
+
+  count = try Room.of((bytes.size - slots) / map_size)
+  if bytes.size != encoded_size(count) { return none }
+
+  var map_numbers = [u8(0); slots]
+  map_numbers.copy_from(bytes[..slots])
+  if map_numbers.any(number => number >= count) { return none }
+
+  var maps = List<ToneMap>(), packed = [u8(0); map_size]
+  maps.reserve(count)
+  for number in 0..count {
+    invariant maps.size == number
+    invariant every done in 0..number { map_bytes(bytes, done) == maps[done].packed }
+
+    start = slots + number * map_size
+    packed.copy_from(bytes[start..start + map_size])
+    maps.push(try ToneMap.from_packed(packed))
+  }
+
+  Plan { maps, map_numbers }
+}
+
+pub spec fn Plan.is_encoded_by(self, bytes: [u8]) -> Bool {
+  bytes.size == slots + @maps.size * map_size
+    and bytes[..slots] == @map_numbers
+    and every number in 0..@maps.size { map_bytes(bytes, number) == @maps[number].packed }
+}
+
+spec fn map_bytes(bytes: [u8], number: Int) -> [u8] {
+  require 0 <= number, slots + (number + 1) * map_size <= bytes.size
+
+  bytes[slots + number * map_size..slots + (number + 1) * map_size]
+}
+
+// The plan that a meter reads is the one that the hub wrote.
+pub proof fn decoding_undoes_encoding(plan: Plan) { claim Plan.decode(plan.encode()) == plan }
 
 // Two of a plan's maps, and how many bits in each mains cycle it would cost to merge them.
 data Merge { first: Slot, second: Slot, bits_lost: Int } where first < second

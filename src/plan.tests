@@ -49,3 +49,35 @@ test "a shared map is as bold as its slots allow" (bits: [[Bits; carriers]; slot
     }
   }
 }
+
+const two_levels = Plan.fit(flat_maps([8, 8, 8, 1, 1, 8, 8, 8, 8, 8, 8, 8, 8, 8, 8, 8]), 2)
+
+test "the encoding, worked by hand" {
+  bytes = two_levels.encode()
+  expect bytes[..16] == [0, 0, 0, 1, 1, 0, 0, 0, 0, 0, 0, 0, 0, 0, 0, 0]
+  expect bytes[16..48] == [0x88; 32] and bytes[48..] == [0x11; 32]
+}
+
+test "a plan keeps its maps and name on the way" (bits: [[Bits; carriers]; slots], room: Room) {
+  plan = Plan.fit(maps_of(bits), room)
+  decoded = try Plan.decode(plan.encode())
+  expect decoded == plan and decoded.name() == plan.name()
+}
+
+test "bytes that aren't a whole plan are refused" {
+  bytes = two_levels.encode()
+  for size in 0..bytes.size { expect Plan.decode(bytes[..size]) is none }
+  expect Plan.decode(bytes + [0]) is none
+  expect Plan.decode(List.filled(16 + 17 * 32, u8(0))) is none
+
+  var damaged = copy bytes
+  (at, value) = each((15, u8(2)), (79, u8(0xb1)))  // A missing map, and a carrier with 11 bits.
+  damaged[at] = value
+  expect Plan.decode(damaged) is none
+}
+
+test "a change to a map or to a slot changes the name" {
+  other_map = Plan.fit(flat_maps([8, 8, 8, 2, 2, 8, 8, 8, 8, 8, 8, 8, 8, 8, 8, 8]), 2)
+  other_slot = Plan.fit(flat_maps([8, 8, 8, 1, 1, 1, 8, 8, 8, 8, 8, 8, 8, 8, 8, 8]), 2)
+  expect other_map.name() != two_levels.name() and other_slot.name() != two_levels.name()
+}
