@@ -22,3 +22,8 @@ pub data Symbol { in_phase: [i16; carriers], quadrature: [i16; carriers] }
 pub const amplitude = 4096
 
 pub const silence = Symbol { in_phase: [0; carriers], quadrature: [0; carriers] }
+
+pub const slot_time = 1250us
+pub const lowest_khz = 31
+
+pub fn slot_after(slot: Slot) -> Slot { (slot + 1) % slots }
