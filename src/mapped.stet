@@ -1,0 +1,111 @@
+// The fast mode, which spreads bytes over the carriers by a plan.
+//
+// Bits are taken lowest first. Each symbol fills its carriers from the lowest up, with as many bits
+// as its slot's map gives each, and the last symbol is padded with zeros.
+
+must not panic
+
+import ./band { Bits, Slot, Symbol, carriers, max_bits, silence, slot_after }
+import ./constellation { Point }
+import ./plan { Plan }
+import ./scrambler
+import ./tone_map { ToneMap }
+
+// How far a frame has got: the slot of its next symbol, and how many bits came before that.
+pub data Position { slot: Slot, bit: Int = 0 } where bit >= 0
+
+// A symbol's bits are handled in a window that has room for the fullest symbol, and for a whole
+// word to be loaded or stored at its last bit.
+const window_size = carriers * max_bits / 8 + 8
+
+type BitInByte = Int where 0 <= it < 8
+
+// Returns the next of the symbols that carry the bytes, or none if they've all been sent.
+pub fn next_symbol(bytes: [u8], plan: Plan, edit at: Position) -> Symbol? {
+  first = at.bit / 8
+  if first >= bytes.size { return none }
+  map = plan.map_for(at.slot)
+
+  var window = [u8(0); window_size]
+  size = min(window_size, bytes.size - first)
+  window[..size].copy_from(bytes[first..first + size])
+  symbol = modulate(split(window, at.bit % 8, map), map, at.slot)
+  at = Position { slot: slot_after(at.slot), bit: at.bit + map.bits_per_symbol() }
+  symbol
+}
+
+// Fills the bytes from the signal, and returns false if that ends too soon.
+pub fn receive<S: Iterator of Symbol>(
+  edit signal: S,
+  plan: Plan,
+  start: Slot,
+  edit bytes: [u8],
+) -> Bool fails S.Failure {
+  var at = Position { slot: start }
+  while at.bit / 8 < bytes.size {
+    heard = signal.next() else return false
+    map = plan.map_for(at.slot)
+    first = at.bit / 8
+
+    window = join(demodulate(heard, map, at.slot), map, bytes[first], at.bit % 8)
+    size = min(window_size, bytes.size - first)
+    bytes[first..first + size].copy_from(window[..size])
+    at = Position { slot: slot_after(at.slot), bit: at.bit + map.bits_per_symbol() }
+  }
+
+  true
+}
+
+// Returns each carrier's label, with the bits that follow it still above it.
+fn split(window: [u8; window_size], skipped: BitInByte, map: ToneMap) -> [u16; carriers] {
+  var labels = [u16(0); carriers], bit = skipped
+  for carrier in 0..carriers {
+    labels[carrier] = u16.wrap(window.load_le32(bit / 8) >> (bit % 8))
+    bit += map.bits(carrier)
+  }
+
+  labels
+}
+
+// Packs the labels after the bits that the symbol before left in its last byte.
+fn join(
+  labels: [u16; carriers],
+  map: ToneMap,
+  last_byte: u8,
+  kept: BitInByte,
+) -> [u8; window_size] {
+  var window = [u8(0); window_size], bit = kept
+  var pending = u32(last_byte) & ((u32(1) << kept) - 1)
+  for carrier in 0..carriers {
+    pending |= u32(labels[carrier]) << (bit % 8)
+    window.store_le32(bit / 8, pending)
+    pending >>= (bit % 8 + map.bits(carrier)) / 8 * 8
+    bit += map.bits(carrier)
+  }
+
+  window
+}
+
+simd fn modulate(labels: [u16; carriers], map: ToneMap, slot: Slot) -> Symbol {
+  var symbol = silence
+  for carrier in 0..carriers {
+    label = labels[carrier] ^ scrambler.pattern[slot][carrier]
+    point = constellation.point_for(label, map.bits(carrier))
+    symbol.in_phase[carrier] = point.in_phase
+    symbol.quadrature[carrier] = point.quadrature
+  }
+
+  symbol
+}
+
+simd fn demodulate(heard: Symbol, map: ToneMap, slot: Slot) -> [u16; carriers] {
+  var labels = [u16(0); carriers]
+  for carrier in 0..carriers {
+    bits = map.bits(carrier)
+    point = Point { in_phase: heard.in_phase[carrier], quadrature: heard.quadrature[carrier] }
+    scrambling = scrambler.pattern[slot][carrier] & ((u16(1) << bits) - 1)
+    labels[carrier] = constellation.label_for(point, bits) ^ scrambling
+  }
+
+  labels
+}
