@@ -1,0 +1,156 @@
+// A frame is a header and then a body, which is the payload and a little-endian CRC-32 of both. The
+// body is spread by the plan that the header names, or else is in the fallback mode. In a sounding,
+// the known symbols come next.
+
+must not panic
+
+import crc
+import ./band { Slot, Symbol, slots }
+import ./fallback
+import ./header { Address, Header, Kind, PayloadSize, header_size, max_payload }
+import ./mapped { Position }
+import ./plan { Plan }
+import ./refusal { Refusal, TooLong }
+import ./sounding
+
+const checksum_size = 4
+
+// A frame that's ready to go. It makes one symbol at a time, so a meter never has to store them.
+pub type Transmission {
+  pub readonly header: Header,
+  pub readonly plan: Frozen<Plan>?,
+  bytes: List<u8>,
+  sent: Size = 0,
+  at: Position,
+} where bytes.size >= header_size
+  claim @header.plan == @plan?.name()
+  claim @bytes[..header_size] == @header.encode()
+
+pub fn in_fallback(meter: Address, kind: Kind, payload: [u8], start: Slot) -> Transmission {
+  require payload.size <= max_payload
+
+  claim result.header == Header { meter, kind, size: payload.size, start, plan: none }
+  claim result.plan is none and result.payload() == payload
+
+  build(Header { meter, kind, size: payload.size, start, plan: none }, payload, none)
+}
+
+// A reading is the only kind of frame that a plan can carry.
+pub fn by_plan(
+  meter: Address,
+  take plan: Frozen<Plan>,
+  payload: [u8],
+  start: Slot,
+) -> Transmission {
+  require payload.size <= max_payload
+
+  claim result.header.kind == :reading and result.header.meter == meter
+  claim identical(result.plan, some(old plan)) and result.payload() == payload
+
+  build(
+    Header { meter, kind: :reading, size: payload.size, start, plan: plan.name() },
+    payload,
+    plan,
+  )
+}
+
+pub fn check_size(payload: [u8]) fails TooLong {
+  claim fails == (payload.size > max_payload)
+
+  if payload.size > max_payload { fail TooLong { size: payload.size } }
+}
+
+fn build(header: Header, payload: [u8], take plan: Frozen<Plan>?) -> Transmission {
+  proved require header.plan == plan?.name()
+
+  var bytes = List<u8>()
+  bytes.reserve(header_size + header.size + checksum_size)
+  bytes.extend(header.encode())
+  bytes.extend(payload)
+  bytes.put_le32(checksum(header, payload))
+  Transmission { header, plan, bytes, at: Position { slot: body_start(header) } }
+}
+
+pub spec fn Transmission.payload(self) -> [u8] {
+  @bytes.slice(header_size, header_size + @header.size) else []
+}
+
+pub Transmission is Iterator {
+  fn next(edit self) -> Symbol? { @next_symbol() }
+}
+
+fn Transmission.next_symbol(edit self) -> Symbol? {
+  // Every symbol of a frame that isn't a reading is in the fallback mode, until its bytes run out.
+  claim if @header.kind != :reading and fallback.symbol_at(@bytes, old @sent) is some(symbol) {
+    result == symbol
+  }
+
+  claim if @header.kind != :reading and @header.kind != :sounding {
+    result == fallback.symbol_at(@bytes, old @sent)
+  }
+
+  if @plan is some(plan) and @sent >= header_size {
+    return mapped.next_symbol(@bytes[header_size..], plan, edit @at)
+  }
+
+  symbol = try (fallback.symbol_at(@bytes, @sent) else known_symbol(@header, @sent))
+  @sent += 1
+  symbol
+}
+
+fn known_symbol(header: Header, index: Size) -> Symbol? {
+  if header.kind != :sounding { return none }
+  sounding.symbol_at(sounding_start(header), try Size.of(index - fallback_length(header)))
+}
+
+pub fn read_header<S: Iterator of Symbol>(edit signal: S) -> Header fails Refusal | S.Failure {
+  var bytes = [u8(0); header_size]
+  if not fallback.receive(edit signal, edit bytes) { fail Refusal.bad_header }
+  Header.decode(bytes) else fail Refusal.bad_header
+}
+
+// Returns the payload of a frame whose header names no plan.
+pub fn read_in_fallback<S: Iterator of Symbol>(edit signal: S, header: Header) -> List<u8>
+    fails Refusal | S.Failure {
+  proved require header.plan is none
+
+  var body = List.filled(header.size + checksum_size, u8(0))
+  if not fallback.receive(edit signal, edit body) { fail Refusal.cut_short(header.meter) }
+  checked_payload(header, body)
+}
+
+// Returns the payload of a frame whose header names this plan.
+pub fn read_by_plan<S: Iterator of Symbol>(edit signal: S, header: Header, plan: Plan) -> List<u8>
+    fails Refusal | S.Failure {
+  proved require header.plan == plan.name()
+
+  var body = List.filled(header.size + checksum_size, u8(0))
+  if not mapped.receive(edit signal, plan, body_start(header), edit body) {
+    fail Refusal.cut_short(header.meter)
+  }
+
+  checked_payload(header, body)
+}
+
+fn checked_payload(header: Header, take body: List<u8>) -> List<u8> fails Refusal {
+  if body.le32(header.size) is not some(sum) or sum != checksum(header, body[..header.size]) {
+    fail Refusal.damaged(header.meter)
+  }
+
+  body.truncate(header.size)
+  body
+}
+
+fn checksum(header: Header, payload: [u8]) -> u32 {
+  crc.crc32(crc.crc32(0, header.encode()), payload)
+}
+
+// The fallback mode takes a symbol for each byte.
+fn body_start(header: Header) -> Slot { (header.start + header_size) % slots }
+
+fn fallback_length(header: Header) -> Size {
+  (header_size + header.size + checksum_size).round_up(fallback.block_size)
+}
+
+// The slot of a sounding's first known symbol.
+pub fn sounding_start(header: Header) -> Slot { (header.start + fallback_length(header)) % slots }
