@@ -5,6 +5,7 @@ must not panic
 
 import crc
 import ./band { Slot, carriers, max_bits, slots }
+import ./fallback
 import ./tone_map { ToneMap, map_size }
 
 // How many maps a meter can store.
@@ -49,6 +50,10 @@ pub fn Plan.bits_per_cycle(self) -> Int {
   for slot in 0..slots { total += @map_for(slot).bits_per_symbol() }
   total
 }
+
+// A plan that's no faster than the fallback mode would be less robust for nothing, and one with no
+// bits at all could never finish a frame.
+pub fn Plan.is_worth_using(self) -> Bool { @bits_per_cycle() > fallback.bits_per_cycle }
 
 // The name is a hash of the contents and not a serial number, which a hub that restarted would give
 // out again for a different plan.

@@ -1,14 +1,23 @@
 import ./header { Address, max_payload }
 
 // Why a frame wasn't accepted.
-pub type Refusal = bad_header | cut_short(Address) | damaged(Address)
+pub type Refusal =
+  | bad_header
+  | not_for_us
+  | cut_short(Address)
+  | damaged(Address)
+  | malformed(Address)
+  | too_many_maps
 
 Refusal is Shown {
   fn text(self) -> Text {
     match self {
       :bad_header => "the frame has no valid header"
+      :not_for_us => "the frame is for another station"
       :cut_short(meter) => "a frame from or for meter {meter} ended too soon"
       :damaged(meter) => "a frame from or for meter {meter} was damaged"
+      :malformed(meter) => "a frame from or for meter {meter} arrived whole, but makes no sense"
+      :too_many_maps => "the offer has more maps than this meter has room for"
     }
   }
 }

@@ -1,0 +1,106 @@
+// A meter's end of the link. All that it stores is one plan.
+
+must not panic
+
+import ./band { Slot, Symbol }
+import ./frame { Transmission }
+import ./header { Address, Header }
+import ./plan { Plan, Room, encoded_size }
+import ./refusal { Refusal, TooLong }
+
+pub type Meter {
+  pub readonly address: Address,
+  pub readonly room: Room,
+
+  // With no plan, readings go in the fallback mode.
+  pub readonly plan: Frozen<Plan>? = none,
+}
+  claim if @plan is some(plan) { plan.maps.size <= @room and plan.is_worth_using() }
+
+pub type MeterEvent = command(List<u8>) | maps_changed | sounding_wanted
+
+pub fn Meter.new(address: Address, room: Room) -> Meter { Meter { address, room } }
+
+// Makes a frame that carries a reading, by the meter's plan if it has one. The frame has to go on
+// the wire in the slot `start`.
+pub fn Meter.send(self, reading: [u8], start: Slot = 0) -> Transmission fails TooLong {
+  claim fails == (reading.size > 4095)
+  claim if succeeds {
+    identical(result.plan, @plan) and result.payload() == reading
+  }
+
+  plan = @plan else return @send_in_fallback(reading, start)
+  frame.check_size(reading)
+  frame.by_plan(@address, plan, reading, start)
+}
+
+// Like `send`, but slow and sure, whatever plan the meter has.
+pub fn Meter.send_in_fallback(self, reading: [u8], start: Slot = 0) -> Transmission fails TooLong {
+  claim fails == (reading.size > 4095)
+  claim if succeeds { result.plan is none and result.payload() == reading }
+
+  frame.check_size(reading)
+  frame.in_fallback(@address, :reading, reading, start)
+}
+
+// Makes a frame that the hub measures the line by, and that tells it the meter's room.
+//
+// The meter drops its plan, and uses the fallback mode until the hub's offer comes. So if the offer
+// is lost, the meter isn't left with maps that the new measurement has ruled out, and neither end
+// ever has to hold two plans.
+pub fn Meter.sound(edit self, start: Slot = 0) -> Transmission {
+  claim @plan is none
+  claim result.header.kind == :sounding and result.plan is none and result.payload() == [u8(@room)]
+
+  @plan = none
+  frame.in_fallback(@address, :sounding, [u8(@room)], start)
+}
+
+// Reads one frame. If it's refused, the rest of its symbols may be left unread.
+pub fn Meter.receive<S: Iterator of Symbol>(edit self, take signal: S) -> MeterEvent
+    fails Refusal | S.Failure {
+  claim if fails or result is not :maps_changed { identical(self, old self) }
+  claim @address == old @address and @room == old @room
+
+  var rest = take signal
+  header = frame.read_header(edit rest)
+  @check(header)
+  payload = frame.read_in_fallback(edit rest, header)
+  match header.kind {
+    :command => :command(payload)
+    :sounding_request => :sounding_wanted
+    :offer => {
+      @accept_offer(payload)
+      :maps_changed
+    }
+    :reading | :sounding => never
+  }
+}
+
+fn Meter.check(self, header: Header) fails Refusal {
+  // A meter reads nothing but the fallback mode.
+  claim if succeeds { header.plan is none and header.meter == @address }
+
+  if header.kind.is_from_meter or header.meter != @address { fail :not_for_us }
+
+  // This comes before the body is read, so that an offer can't fill the memory on its way in.
+  if header.kind == :offer and header.size > encoded_size(@room) { fail :too_many_maps }
+}
+
+// An empty offer says to use the fallback mode.
+fn Meter.accept_offer(edit self, offer: [u8]) fails Refusal {
+  proved require offer.size <= encoded_size(@room)
+
+  claim if succeeds {
+    if @plan is some(plan) { plan.is_encoded_by(offer) } else { offer.is_empty() }
+  }
+
+  if offer.is_empty() {
+    @plan = none
+    return
+  }
+
+  plan = Plan.decode(offer) else fail :malformed(@address)
+  if not plan.is_worth_using() { fail :malformed(@address) }
+  @plan = Frozen.of(plan)
+}

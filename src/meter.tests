@@ -1,0 +1,91 @@
+import ./band { Bits, carriers, slots }
+import ./header { Kind }
+import ./signal { Recording }
+import ./tone_map { ToneMap }
+
+// Returns a plan with this many different maps.
+fn plan_with(count: Room) -> Plan {
+  var maps = [ToneMap.of([0; carriers]); slots]
+  for slot in 0..slots {
+    var bits: [Bits; carriers] = [4; carriers]
+    bits[slot % count] = 5
+    maps[slot] = ToneMap.of(bits)
+  }
+
+  Plan.fit(maps, slots)
+}
+
+fn offer(payload: [u8]) -> Transmission { frame.in_fallback(7, :offer, payload, 0) }
+
+fn meter_with_plan() -> Meter {
+  var meter = Meter(7, room: 2)
+  expect meter.receive(offer(plan_with(1).encode())) == :maps_changed
+  meter
+}
+
+test "a meter uses the fallback mode until it's offered a plan" {
+  expect Meter(7, room: 2).send("12.5").header.plan is none
+  expect meter_with_plan().send("12.5").header.plan == plan_with(1).name()
+  expect meter_with_plan().send_in_fallback("12.5").header.plan is none
+}
+
+test "a meter takes as many maps as it has room for, and no more" {
+  (room, count) = (each(1, 4, 16), each(1, 4, 5, 16))
+  var meter = Meter(7, room)
+  if count <= room {
+    expect meter.receive(offer(plan_with(count).encode())) == :maps_changed
+    expect meter.plan?.maps == plan_with(count).maps
+  } else {
+    expect meter.receive(offer(plan_with(count).encode())) fails :too_many_maps
+    expect meter.plan is none
+  }
+}
+
+test "sounding, or an empty offer, puts a meter back in the fallback mode" {
+  var sounded = meter_with_plan(), told = meter_with_plan()
+  _ = sounded.sound()
+  expect told.receive(offer([])) == :maps_changed
+  expect sounded.plan is none and told.plan is none
+}
+
+test "an offer that's cut short or damaged leaves the old plan whole" {
+  var meter = meter_with_plan(), symbols = offer(plan_with(2).encode()).list()
+  expect meter.receive(Recording { symbols: symbols[..symbols.size - 1] }) fails :cut_short(7)
+  for index in 64..72 { symbols[index] = symbols[index - 32] }
+  symbols[64..72].reverse()
+  expect meter.receive(Recording { symbols }) fails :damaged(7)
+  expect meter.plan?.maps == plan_with(1).maps
+}
+
+test "an offer that isn't a usable plan is refused" {
+  var meter = meter_with_plan()
+  no_bits = Plan.fit([ToneMap.of([0; carriers]); slots], 1).encode()
+  expect meter.receive(offer(no_bits)) fails :malformed(7)
+  expect meter.receive(offer("not a plan")) fails :malformed(7)
+  expect meter.plan?.maps == plan_with(1).maps
+}
+
+test "an offer that's spread by a plan is refused, even by the meter's own" {
+  var meter = meter_with_plan()
+  spread = frame.by_plan(7, Frozen.of(plan_with(1)), plan_with(2).encode(), 0).list()
+  expect meter.receive(Recording { symbols: spread }) fails :not_for_us
+
+  // Nor does it help to put an offer's header in front.
+  spliced = offer(plan_with(2).encode()).list()[..8] + spread[8..]
+  expect meter.receive(Recording { symbols: spliced }) fails :cut_short(7)
+  expect meter.plan?.maps == plan_with(1).maps
+}
+
+test "a meter hears the hub's frames to it, and no others" {
+  var meter = meter_with_plan()
+  expect meter.receive(frame.in_fallback(7, :command, "read", 0)) == :command("read".bytes)
+  expect meter.receive(frame.in_fallback(7, :sounding_request, [], 0)) == :sounding_wanted
+  expect meter.receive(frame.in_fallback(8, each(Kind.all), [], 0)) fails :not_for_us
+  expect meter.receive(meter.send_in_fallback("an echo")) fails :not_for_us
+  expect meter.plan is not none
+}
+
+test "a reading that's too long is refused in either mode" {
+  expect meter_with_plan().send([0; 4096]) fails TooLong { size: 4096 }
+  expect Meter(7, room: 1).send([0; 4096]) fails TooLong { size: 4096 }
+}
