@@ -7,6 +7,7 @@ pub type Refusal =
   | cut_short(Address)
   | damaged(Address)
   | malformed(Address)
+  | unknown_map(Address)
   | too_many_maps
 
 Refusal is Shown {
@@ -17,6 +18,7 @@ Refusal is Shown {
       :cut_short(meter) => "a frame from or for meter {meter} ended too soon"
       :damaged(meter) => "a frame from or for meter {meter} was damaged"
       :malformed(meter) => "a frame from or for meter {meter} arrived whole, but makes no sense"
+      :unknown_map(meter) => "a frame from meter {meter} names maps that the hub doesn't have"
       :too_many_maps => "the offer has more maps than this meter has room for"
     }
   }

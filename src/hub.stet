@@ -1,0 +1,118 @@
+// The cooperative's end of the link. It measures each meter's line, draws up its plan, and reads
+// its frames. Everything that it sends is in the fallback mode.
+
+must not panic
+
+import ./band { Slot, Symbol }
+import ./frame { Transmission }
+import ./header { Address, Header }
+import ./link { Link }
+import ./loading { Margin }
+import ./plan { Plan, Room }
+import ./refusal { Refusal, TooLong }
+import ./sounding
+
+pub type Hub { pub readonly margin: Margin, links: Map<Address, Link> }
+  claim every _, link in @links { link.margin == @margin }
+
+// After `sounded`, the meter is waiting for an offer.
+pub type HubEvent = reading(Reading) | sounded(Address)
+
+pub data Reading { meter: Address, bytes: List<u8>, is_in_fallback: Bool }
+
+pub fn Hub.new(margin: Margin = 3) -> Hub { Hub { margin, links: Map() } }
+
+// Returns what came of the meter's latest sounding.
+pub fn Hub.link(self, meter: Address) -> read Link? { @links.get(meter) }
+
+pub fn Hub.forget(edit self, meter: Address) { _ = @links.swap_remove(meter) }
+
+// Makes a frame that gives a meter the hub's plan for it, or that tells it to use the fallback mode
+// if the hub has none. It's always safe to send this again.
+pub fn Hub.offer(self, meter: Address, start: Slot = 0) -> Transmission {
+  claim result.header.kind == :offer and result.header.meter == meter and result.plan is none
+  claim if @link(meter) is some(link) and link.plan is some(plan) {
+    plan.is_encoded_by(result.payload())
+  } else {
+    result.payload().is_empty()
+  }
+
+  payload = if @link(meter) is some(link) and link.plan is some(plan) { plan.encode() } else { [] }
+  frame.in_fallback(meter, :offer, payload, start)
+}
+
+pub fn Hub.ask_for_sounding(self, meter: Address, start: Slot = 0) -> Transmission {
+  frame.in_fallback(meter, :sounding_request, [], start)
+}
+
+// Makes a frame that carries the caller's own bytes to a meter, such as a request for a reading.
+pub fn Hub.send(self, meter: Address, command: [u8], start: Slot = 0) -> Transmission
+    fails TooLong {
+  frame.check_size(command)
+  frame.in_fallback(meter, :command, command, start)
+}
+
+// Reads one frame. If it's refused, the rest of its symbols may be left unread.
+pub fn Hub.receive<S: Iterator of Symbol>(edit self, take signal: S) -> HubEvent
+    fails Refusal | S.Failure {
+  // Only a whole sounding changes anything, and only for its own meter.
+  claim if fails or result is not :sounded(_) { identical(self, old self) }
+  claim if succeeds and result is :sounded(meter) {
+    every other: Address {
+      other == meter or identical(@links.get(other), (old @links).get(other))
+    }
+  }
+
+  var rest = take signal
+  header = frame.read_header(edit rest)
+  @receive_body(edit rest, header)
+}
+
+fn Hub.receive_body<S: Iterator of Symbol>(edit self, edit signal: S, header: Header) -> HubEvent
+    fails Refusal | S.Failure {
+  // A frame that names an unknown map is refused, before any of its body is read.
+  claim if (old self).is_unknown_map(header) {
+    fails Refusal.unknown_map(_) and identical(signal, old signal)
+  }
+
+  match header.kind {
+    :reading => :reading(@read_reading(edit signal, header))
+    :sounding => {
+      @links[header.meter] = read_sounding(edit signal, header, @margin)
+      :sounded(header.meter)
+    }
+    :command | :offer | :sounding_request => fail Refusal.not_for_us
+  }
+}
+
+spec fn Hub.is_unknown_map(self, header: Header) -> Bool {
+  header.plan is some(name)
+    and not (@link(header.meter) is some(link) and link.plan is some(plan) and plan.name() == name)
+}
+
+fn Hub.read_reading<S: Iterator of Symbol>(self, edit signal: S, header: Header) -> Reading
+    fails Refusal | S.Failure {
+  meter = header.meter
+  bytes = if header.plan is none {
+    frame.read_in_fallback(edit signal, header)
+  } else if @link(meter) is some(link) and link.plan is some(plan) and plan.name() == header.plan {
+    frame.read_by_plan(edit signal, header, plan)
+  } else {
+    fail Refusal.unknown_map(meter)
+  }
+
+  Reading { meter, bytes, is_in_fallback: header.plan is none }
+}
+
+fn read_sounding<S: Iterator of Symbol>(edit signal: S, header: Header, margin: Margin) -> Link
+    fails Refusal | S.Failure {
+  proved require header.plan is none
+
+  meter = header.meter
+  payload = frame.read_in_fallback(edit signal, header)
+  [stated_room] = payload else fail Refusal.malformed(meter)
+  room = Room.of(stated_room) else fail Refusal.malformed(meter)
+  survey =
+    sounding.measure(edit signal, frame.sounding_start(header)) else fail Refusal.cut_short(meter)
+  Link(survey, margin, room)
+}

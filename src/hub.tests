@@ -1,0 +1,65 @@
+import ./band { carriers, slots }
+import ./meter { Meter }
+import ./signal { Recording }
+import ./tone_map { ToneMap }
+
+// These tests hand frames straight over, as a line with no noise would.
+fn agree(edit hub: Hub, edit meter: Meter) {
+  expect hub.receive(meter.sound()) == :sounded(meter.address)
+  expect meter.receive(hub.offer(meter.address)) == :maps_changed
+}
+
+test "a fallback reading needs no introduction" {
+  var hub = Hub()
+  expect hub.receive(Meter(7, room: 4).send("12.5"))
+    == :reading(Reading { meter: 7, bytes: "12.5".bytes, is_in_fallback: true })
+  expect hub.link(7) is none
+}
+
+test "after a sounding and an offer, readings go by the plan" {
+  var hub = Hub(), meter = Meter(7, room: 4)
+  agree(edit hub, edit meter)
+  expect meter.plan?.bits_per_cycle() == 16 * 64 * 10
+  expect hub.link(7)?.room == 4 and hub.link(7)?.margin == 3
+  expect hub.receive(meter.send("12.5", start: each(0, 9)))
+    == :reading(Reading { meter: 7, bytes: "12.5".bytes, is_in_fallback: false })
+}
+
+test "a frame that names an unknown map is refused" {
+  var hub = Hub(), meter = Meter(7, room: 4)
+  agree(edit hub, edit meter)
+  other_plan = Frozen.of(Plan.fit([ToneMap.of([2; carriers]); slots], 1))
+  expect hub.receive(frame.by_plan(7, other_plan, "12.5", 0)) fails :unknown_map(7)
+
+  // One meter's plan isn't another's.
+  expect hub.receive(frame.by_plan(8, try meter.plan, "12.5", 0)) fails :unknown_map(8)
+}
+
+test "a hub that has forgotten a plan refuses it, and its offer puts the meter in the fallback mode" {
+  var hub = Hub(), meter = Meter(7, room: 4)
+  agree(edit hub, edit meter)
+  hub.forget(7)
+  expect hub.receive(meter.send("12.5")) fails :unknown_map(7)
+  expect meter.receive(hub.offer(7)) == :maps_changed
+  expect hub.receive(meter.send("12.5")) is :reading(Reading { is_in_fallback: true, .. })
+}
+
+test "a sounding that's cut short, or has an impossible room, changes nothing" {
+  var hub = Hub(), meter = Meter(7, room: 4)
+  symbols = meter.sound().list()
+  expect hub.receive(Recording { symbols: symbols[..symbols.size - 1] }) fails :cut_short(7)
+  payloads: List<List<u8>> = [[], [0], [17], [4, 4]]
+  for payload in payloads {
+    expect hub.receive(frame.in_fallback(7, :sounding, payload, 0)) fails :malformed(7)
+  }
+
+  expect hub.link(7) is none
+}
+
+test "the hub's frames reach a meter, and its own echo is ignored" {
+  var hub = Hub(), meter = Meter(7, room: 4)
+  expect meter.receive(hub.send(7, "read")) == :command("read".bytes)
+  expect meter.receive(hub.ask_for_sounding(7)) == :sounding_wanted
+  expect hub.receive(hub.offer(7)) fails :not_for_us
+  expect hub.send(7, [0; 4096]) fails TooLong { size: 4096 }
+}
