@@ -5,6 +5,8 @@
 
 import random
 import ./band { Slot, Symbol, amplitude, carriers, lowest_khz, slot_after, slot_time, slots }
+import ./frame { Transmission }
+import ./signal { Recording }
 
 // A machine that makes noise. Its decibels are how far its peak rises above the background.
 pub type Appliance = mill(Mill) | dimmer(Dimmer)
@@ -48,6 +50,12 @@ pub fn Line.switch_on(edit self, appliance: Appliance) {
 pub fn Line.switch_off(edit self, appliance: Appliance) {
   @appliances.retain(running => running != appliance)
   @work_out_noise()
+}
+
+// Waits for the frame's slot, sends it, and returns it as it arrives.
+pub fn Line.carry(edit self, take frame: Transmission) -> Recording {
+  @wait_for(frame.header.start)
+  Recording { symbols: (take frame).map(symbol => @pass(symbol)) }
 }
 
 // Sends a symbol in the current slot, and returns it as it arrives.

@@ -1,0 +1,111 @@
+// Both ends on a noisy line, through the package's public names.
+import mainslink { Appliance, Dimmer, Hub, Line, Meter, Mill, Recording, Symbol }
+import random
+
+fn village(seed: Int) -> Line {
+  var line = Line(600, seed)
+  line.switch_on(:mill(Mill { khz: 42, decibels: 35 }))
+  line.switch_on(:dimmer(Dimmer { slot: 3, decibels: 32 }))
+  line
+}
+
+fn negotiate(edit hub: Hub, edit meter: Meter, edit line: Line) {
+  expect hub.receive(line.carry(meter.sound(line.slot))) == :sounded(meter.address)
+  expect meter.receive(line.carry(hub.offer(meter.address, line.slot))) == :maps_changed
+}
+
+// Sends a reading, and returns whether it arrived. It's never allowed to arrive changed.
+fn delivers(edit hub: Hub, meter: Meter, edit line: Line, bytes: [u8]) -> Bool {
+  event = hub.receive(line.carry(meter.send(bytes, line.slot))) catch _ { return false }
+  expect event is :reading(reading) and reading.meter == meter.address and reading.bytes == bytes
+  true
+}
+
+fn some_bytes(size: Size) -> List<u8> {
+  var rng = random.new(size)
+  rng.bytes(size)
+}
+
+test "negotiated maps carry the longest readings past a mill and a dimmer" {
+  var hub = Hub(), meter = Meter(7, room: each(1, 4, 16)), line = village(each(1, 2))
+  negotiate(edit hub, edit meter, edit line)
+  expect (try meter.plan).maps.size == meter.room
+  for _ in 0..4 {
+    expect delivers(edit hub, meter, edit line, some_bytes(4095))
+  }
+}
+
+test "the maps go around the mill's frequency and the dimmer's moments" {
+  var hub = Hub(), meter = Meter(7, room: 3), line = village(3)
+  negotiate(edit hub, edit meter, edit line)
+  plan = try meter.plan
+  expect plan.map_for(0).bits(42 - 31) == 0 and plan.map_for(0).bits(5) >= 7
+  expect plan.map_for(3).bits(5) == 0 and plan.map_for(11) == plan.map_for(3)
+}
+
+test "three maps carry most of what sixteen do, and several times what one does" {
+  rates = [1, 3, 16].map(room => {
+    var hub = Hub(), meter = Meter(7, room), line = village(4)
+    negotiate(edit hub, edit meter, edit line)
+    meter.plan?.bits_per_cycle() else panic("this line is good enough for a plan")
+  })
+
+  expect rates[1] > 3 * rates[0] and rates[1] > rates[2] * 85 / 100
+}
+
+test "when a mill starts, readings are refused until the line is sounded again" {
+  var hub = Hub(), meter = Meter(7, room: 4), line = village(5)
+  negotiate(edit hub, edit meter, edit line)
+  line.switch_on(:mill(Mill { khz: 60, decibels: 45 }))
+  expect hub.receive(line.carry(meter.send(some_bytes(500)))) fails :damaged(7)
+  expect hub.receive(line.carry(meter.send_in_fallback(some_bytes(500)))) is :reading(_)
+
+  expect meter.receive(line.carry(hub.ask_for_sounding(7))) == :sounding_wanted
+  negotiate(edit hub, edit meter, edit line)
+  expect delivers(edit hub, meter, edit line, some_bytes(500))
+}
+
+test "the margin absorbs noise that grows after the sounding" {
+  // The second line is about 6 dB worse at the top of the band.
+  (margin, survives) = each((u8(0), false), (u8(7), true))
+  var hub = Hub(margin), meter = Meter(7, room: 4), before = Line(600, 6), after = Line(850, 6)
+  negotiate(edit hub, edit meter, edit before)
+  expect delivers(edit hub, meter, edit after, some_bytes(4095)) == survives
+}
+
+test "a line that's too poor for any map stays in the fallback mode" {
+  var hub = Hub(), meter = Meter(7, room: 4), line = Line(1250, seed: 7)
+  for slot in 0..8 { line.switch_on(:dimmer(Dimmer { slot, decibels: 28 })) }
+  negotiate(edit hub, edit meter, edit line)
+  expect meter.plan is none and delivers(edit hub, meter, edit line, "1204.5 kWh")
+}
+
+test "a meter's slots needn't line up with the hub's mains" {
+  // This meter's slot 0 is the line's slot 5, as on another phase.
+  var hub = Hub(), meter = Meter(7, room: 4), line = village(8)
+  line.wait_for(5)
+  _ = hub.receive(Recording { symbols: meter.sound(0).map(symbol => line.pass(symbol)) })
+  _ = meter.receive(line.carry(hub.offer(7)))
+  line.wait_for(7)
+  heard = Recording { symbols: meter.send(some_bytes(2000), 2).map(symbol => line.pass(symbol)) }
+  expect hub.receive(heard) is :reading(reading) and not reading.is_in_fallback
+}
+
+// A driver for a modem that's unplugged partway through a frame.
+data Unplugged {}
+data Driver { heard: Recording, symbols_left: Int }
+
+Driver is Iterator {
+  fn next(edit self) -> Symbol? fails Unplugged {
+    if @symbols_left == 0 { fail Unplugged {} }
+    @symbols_left -= 1
+    @heard.next()
+  }
+}
+
+test "a driver's own failure reaches the caller, and changes nothing" {
+  var hub = Hub(), meter = Meter(7, room: 4), line = village(9)
+  driver = Driver { heard: line.carry(meter.sound()), symbols_left: each(0, 12, 300) }
+  expect hub.receive(driver) fails Unplugged {}
+  expect hub.link(7) is none
+}
