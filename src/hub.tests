@@ -1,3 +1,4 @@
+import random
 import ./band { carriers, slots }
 import ./meter { Meter }
 import ./signal { Recording }
@@ -62,4 +63,18 @@ test "the hub's frames reach a meter, and its own echo is ignored" {
   expect meter.receive(hub.ask_for_sounding(7)) == :sounding_wanted
   expect hub.receive(hub.offer(7)) fails :not_for_us
   expect hub.send(7, [0; 4096]) fails TooLong { size: 4096 }
+}
+
+test "a different plan that happens to have the same name fails the checksum" {
+  var hub = Hub(), meter = Meter(7, room: 4), rng = random.new(1)
+  agree(edit hub, edit meter)
+  var bytes = (try meter.plan).encode()
+  loop {
+    bytes[slots + rng.below(32)] = u8(0x11 * rng.between(9, 10))
+    namesake = try Plan.decode(bytes)
+    if namesake.name() == meter.plan?.name() and namesake.bits_per_cycle() < 16 * 64 * 10 {
+      expect hub.receive(frame.by_plan(7, Frozen.of(namesake), [5; 300], 0)) fails :damaged(7)
+      return
+    }
+  }
 }
