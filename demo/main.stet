@@ -1,0 +1,99 @@
+// A day in the life of one meter, 600 m from the hub, past a rice mill and a tea shop's dimmer.
+import mainslink { Dimmer, Hub, Line, Meter, Mill, Plan, carriers, slots }
+
+type Village { hub: Hub, meter: Meter, line: Line }
+
+// The meter sounds the line, and the hub answers with maps. If either frame is lost, the meter just
+// stays in the fallback mode.
+fn Village.negotiate(edit self) {
+  {
+    _ = @hub.receive(@line.carry(@meter.sound(@line.slot)))
+    _ = @meter.receive(@line.carry(@hub.offer(@meter.address, @line.slot)))
+  } catch refusal {
+    Console.print("  No maps were agreed: {refusal}.")
+  }
+}
+
+// Sends a day of half-hourly readings, and returns whether they arrived.
+fn Village.report(edit self) -> Bool {
+  log = List.filled_by(48, half_hour => "{half_hour},{120_450 + 37 * half_hour}\n").join("")
+  frame = @meter.send(log, @line.slot)
+  began = @line.elapsed
+  event = @hub.receive(@line.carry(frame)) catch refusal {
+    Console.print("  Refused: {refusal}.")
+    return false
+  }
+
+  :reading(reading) = event else return false
+  mode = if reading.is_in_fallback { "in the fallback mode" } else { "by the maps" }
+  Console.print(
+    "  {reading.bytes.size} bytes arrived {mode}, in {(@line.elapsed - began).ms()} ms."
+  )
+  true
+}
+
+fn draw(plan: Plan) {
+  Console.print("\n  slot map  31 kHz{" ".repeat(carriers - 12)}94 kHz")
+  for slot in 0..slots {
+    map = plan.map_for(slot)
+    number = plan.maps.find(map) else panic("a slot's map is one of the plan's")
+    row = List.filled_by(carriers, carrier => "{Char(".123456789X"[map.bits(carrier)])}").join("")
+    Console.print("  {"{slot}".pad_start(4)} {"{number}".pad_start(3)}  {row}")
+  }
+
+  Console.print("")
+}
+
+fn kilobits_a_second(bits_per_cycle: Int) -> Text {
+  (F64(bits_per_cycle * 50) / 1000.0).to_fixed(1)
+}
+
+fn compare_rooms(line: Line) {
+  Console.print(
+    "  {kilobits_a_second(mainslink.fallback_bits_per_cycle).pad_start(6)} kbit/s in the fallback mode"
+  )
+  for room in [1, 2, 3, 4, 16] {
+    var trial = Village { hub: Hub(), meter: Meter(7, room), line }
+    trial.negotiate()
+    plan = trial.meter.plan else continue
+    rate = kilobits_a_second(plan.bits_per_cycle()).pad_start(6)
+    Console.print(
+      "  {rate} kbit/s with {room.with_noun("map", "maps")}, in {plan.encode().size} bytes"
+    )
+  }
+}
+
+fn main() {
+  var village = Village { hub: Hub(), meter: Meter(7, room: 3), line: Line(600, seed: 2027) }
+  village.line.switch_on(:mill(Mill { khz: 42, decibels: 35 }))
+  village.line.switch_on(:dimmer(Dimmer { slot: 3, decibels: 32 }))
+
+  Console.print("The meter is new, and has no maps.")
+  _ = village.report()
+
+  Console.print("It sounds the line, and gets three maps of the bits on each carrier.")
+  village.negotiate()
+  if village.meter.plan is some(plan) { draw(plan) }
+  _ = village.report()
+
+  Console.print("A second mill starts up.")
+  village.line.switch_on(:mill(Mill { khz: 63, decibels: 45 }))
+  if not village.report() {
+    Console.print("The hub asks for another sounding.")
+    request = village.line.carry(village.hub.ask_for_sounding(7, village.line.slot))
+    if village.meter.receive(request) is :sounding_wanted { village.negotiate() }
+    if village.meter.plan is some(plan) { draw(plan) }
+    _ = village.report()
+  }
+
+  Console.print("The hub loses power, and forgets the maps.")
+  village.hub = Hub()
+  if not village.report() {
+    Console.print("It has none to offer, so its offer sends the meter back to the fallback mode.")
+    _ = village.meter.receive(village.line.carry(village.hub.offer(7, village.line.slot)))
+    _ = village.report()
+  }
+
+  Console.print("\nWhat a meter's memory is worth on this line:")
+  compare_rooms(village.line)
+}
