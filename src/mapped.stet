@@ -9,7 +9,7 @@ import ./band { Bits, Slot, Symbol, carriers, max_bits, silence, slot_after }
 import ./constellation { Point }
 import ./plan { Plan }
 import ./scrambler
-import ./tone_map { ToneMap }
+import ./tone_map { PackedBits }
 
 // How far a frame has got: the slot of its next symbol, and how many bits came before that.
 pub data Position { slot: Slot, bit: Int = 0 } where bit >= 0
@@ -18,6 +18,8 @@ pub data Position { slot: Slot, bit: Int = 0 } where bit >= 0
 // word to be loaded or stored at its last bit.
 const window_size = carriers * max_bits / 8 + 8
 
+// How many bits each carrier holds in the symbol at hand.
+type Widths = [PackedBits; carriers]
 type BitInByte = Int where 0 <= it < 8
 
 // Returns the next of the symbols that carry the bytes, or none if they've all been sent.
@@ -25,11 +27,12 @@ pub fn next_symbol(bytes: [u8], plan: Plan, edit at: Position) -> Symbol? {
   first = at.bit / 8
   if first >= bytes.size { return none }
   map = plan.map_for(at.slot)
+  widths = map.unpacked()
 
   var window = [u8(0); window_size]
   size = min(window_size, bytes.size - first)
   window[..size].copy_from(bytes[first..first + size])
-  symbol = modulate(split(window, at.bit % 8, map), map, at.slot)
+  symbol = modulate(split(window, at.bit % 8, widths), widths, at.slot)
   at = Position { slot: slot_after(at.slot), bit: at.bit + map.bits_per_symbol() }
   symbol
 }
@@ -45,9 +48,10 @@ pub fn receive<S: Iterator of Symbol>(
   while at.bit / 8 < bytes.size {
     heard = signal.next() else return false
     map = plan.map_for(at.slot)
+    widths = map.unpacked()
     first = at.bit / 8
 
-    window = join(demodulate(heard, map, at.slot), map, bytes[first], at.bit % 8)
+    window = join(demodulate(heard, widths, at.slot), widths, bytes[first], at.bit % 8)
     size = min(window_size, bytes.size - first)
     bytes[first..first + size].copy_from(window[..size])
     at = Position { slot: slot_after(at.slot), bit: at.bit + map.bits_per_symbol() }
@@ -57,11 +61,11 @@ pub fn receive<S: Iterator of Symbol>(
 }
 
 // Returns each carrier's label, with the bits that follow it still above it.
-fn split(window: [u8; window_size], skipped: BitInByte, map: ToneMap) -> [u16; carriers] {
+fn split(window: [u8; window_size], skipped: BitInByte, widths: Widths) -> [u16; carriers] {
   var labels = [u16(0); carriers], bit = skipped
   for carrier in 0..carriers {
     labels[carrier] = u16.wrap(window.load_le32(bit / 8) >> (bit % 8))
-    bit += map.bits(carrier)
+    bit += Int(widths[carrier])
   }
 
   labels
@@ -70,7 +74,7 @@ fn split(window: [u8; window_size], skipped: BitInByte, map: ToneMap) -> [u16; c
 // Packs the labels after the bits that the symbol before left in its last byte.
 fn join(
   labels: [u16; carriers],
-  map: ToneMap,
+  widths: Widths,
   last_byte: u8,
   kept: BitInByte,
 ) -> [u8; window_size] {
@@ -79,18 +83,18 @@ fn join(
   for carrier in 0..carriers {
     pending |= u32(labels[carrier]) << (bit % 8)
     window.store_le32(bit / 8, pending)
-    pending >>= (bit % 8 + map.bits(carrier)) / 8 * 8
-    bit += map.bits(carrier)
+    pending >>= (bit % 8 + Int(widths[carrier])) / 8 * 8
+    bit += Int(widths[carrier])
   }
 
   window
 }
 
-simd fn modulate(labels: [u16; carriers], map: ToneMap, slot: Slot) -> Symbol {
+simd fn modulate(labels: [u16; carriers], widths: Widths, slot: Slot) -> Symbol {
   var symbol = silence
   for carrier in 0..carriers {
     label = labels[carrier] ^ scrambler.pattern[slot][carrier]
-    point = constellation.point_for(label, map.bits(carrier))
+    point = constellation.point_for(label, Int(widths[carrier]))
     symbol.in_phase[carrier] = point.in_phase
     symbol.quadrature[carrier] = point.quadrature
   }
@@ -98,10 +102,10 @@ simd fn modulate(labels: [u16; carriers], map: ToneMap, slot: Slot) -> Symbol {
   symbol
 }
 
-simd fn demodulate(heard: Symbol, map: ToneMap, slot: Slot) -> [u16; carriers] {
+simd fn demodulate(heard: Symbol, widths: Widths, slot: Slot) -> [u16; carriers] {
   var labels = [u16(0); carriers]
   for carrier in 0..carriers {
-    bits = map.bits(carrier)
+    bits = Int(widths[carrier])
     point = Point { in_phase: heard.in_phase[carrier], quadrature: heard.quadrature[carrier] }
     scrambling = scrambler.pattern[slot][carrier] & ((u16(1) << bits) - 1)
     labels[carrier] = constellation.label_for(point, bits) ^ scrambling

@@ -1,6 +1,7 @@
 import random
 import ./band { slots }
 import ./signal { Recording }
+import ./tone_map { ToneMap }
 
 // Gives each carrier of each slot from `least` to `most` bits.
 fn random_plan(seed: Int, least: Bits, most: Bits) -> Plan {

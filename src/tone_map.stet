@@ -12,6 +12,8 @@ pub type ToneMap { pub readonly packed: [u8; map_size] } where is_in_range(packe
 
 pub ToneMap is Equal
 
+internal type PackedBits = u8 where it <= max_bits
+
 fn is_in_range(packed: [u8; map_size]) -> Bool {
   packed.all(pair => pair % 16 <= max_bits and pair / 16 <= max_bits)
 }
@@ -35,6 +37,16 @@ pub fn ToneMap.bits(self, carrier: Carrier) -> Bits {
   } else {
     Int(@packed[carrier - map_size] / 16)
   }
+}
+
+// Returns every carrier's bits at once, for vector code.
+internal inline fn ToneMap.unpacked(self) -> [PackedBits; carriers] {
+  claim every carrier in 0..carriers { result[carrier] == @bits(carrier) }
+
+  var bits: [PackedBits; carriers] = [0; carriers]
+  for at in 0..map_size { bits[at] = @packed[at] % 16 }
+  for at in 0..map_size { bits[map_size + at] = @packed[at] / 16 }
+  bits
 }
 
 pub fn ToneMap.bits_per_symbol(self) -> Int {
