@@ -43,6 +43,7 @@ pub fn by_plan(
   start: Slot,
 ) -> Transmission {
   require payload.size <= max_payload
+  proved require plan.is_worth_using()
 
   claim result.header.kind == :reading and result.header.meter == meter
   claim identical(result.plan, some(old plan)) and result.payload() == payload
@@ -122,7 +123,7 @@ pub fn read_in_fallback<S: Iterator of Symbol>(edit signal: S, header: Header) -
 // Returns the payload of a frame whose header names this plan.
 pub fn read_by_plan<S: Iterator of Symbol>(edit signal: S, header: Header, plan: Plan) -> List<u8>
     fails Refusal | S.Failure {
-  proved require header.plan == plan.name()
+  proved require header.plan == plan.name() and plan.is_worth_using()
 
   var body = List.filled(header.size + checksum_size, u8(0))
   if not mapped.receive(edit signal, plan, body_start(header), edit body) {

@@ -45,6 +45,7 @@ pub fn Plan.map_for(self, slot: Slot) -> ToneMap { @maps[@map_numbers[slot]] }
 
 pub fn Plan.bits_per_cycle(self) -> Int {
   claim 0 <= result <= slots * carriers * max_bits
+  claim result == range_list(0, slots).sum(slot => @map_for(slot).bits_per_symbol())
 
   var total = 0
   for slot in 0..slots { total += @map_for(slot).bits_per_symbol() }

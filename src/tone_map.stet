@@ -51,6 +51,7 @@ internal inline fn ToneMap.unpacked(self) -> [PackedBits; carriers] {
 
 pub fn ToneMap.bits_per_symbol(self) -> Int {
   claim 0 <= result <= carriers * max_bits
+  claim result == range_list(0, map_size).sum(at => @bits(at) + @bits(map_size + at))
 
   var total = 0
   for pair in @packed { total += Int(pair % 16 + pair / 16) }
