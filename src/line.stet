@@ -21,12 +21,13 @@ pub data Dimmer { slot: Slot, decibels: u8 }
 // How far the background noise is below a signal that has lost nothing.
 const background_decibels = -50.0
 
+// The standard deviation of the noise on each axis, by slot and carrier.
+type Deviations = [[F64; carriers]; slots]
+
 pub type Line {
   metres: u16,
   pub readonly appliances: List<Appliance> = [],
-
-  // The standard deviation of the noise on each axis, by slot and carrier.
-  deviations: List<[F64; carriers]> = [],
+  deviations: Deviations,
   rng: random.Rng,
 
   // The slot that the next symbol will go in.
@@ -36,20 +37,18 @@ pub type Line {
 
 // The same seed always gives the same noise.
 pub fn Line.new(metres: u16, seed: Int) -> Line {
-  var line = Line { metres, rng: random.new(seed) }
-  line.work_out_noise()
-  line
+  Line { metres, deviations: deviations_on(metres, []), rng: random.new(seed) }
 }
 
 pub fn Line.switch_on(edit self, appliance: Appliance) {
   @appliances.push(appliance)
-  @work_out_noise()
+  @deviations = deviations_on(@metres, @appliances)
 }
 
 // Switches off every appliance that's equal to this one.
 pub fn Line.switch_off(edit self, appliance: Appliance) {
   @appliances.retain(running => running != appliance)
-  @work_out_noise()
+  @deviations = deviations_on(@metres, @appliances)
 }
 
 // Waits for the frame's slot, sends it, and returns it as it arrives.
@@ -83,19 +82,19 @@ fn Line.tick(edit self) {
 // A receiver's converter clips whatever is beyond its range.
 fn clipped(level: F64) -> i16 { i16(level.round().to_int_clamped(-32768, 32767)) }
 
-fn Line.work_out_noise(edit self) {
-  var deviations = List.filled(slots, [0.0; carriers])
+fn deviations_on(metres: u16, appliances: [Appliance]) -> Deviations {
+  var deviations = [[0.0; carriers]; slots]
   for slot in 0..slots {
     for carrier in 0..carriers {
       khz = lowest_khz + carrier
       var noise = 1.0
-      for appliance in @appliances { noise += appliance.noise(slot, khz) }
-      noise *= power(background_decibels + loss_decibels(@metres, khz))
+      for appliance in appliances { noise += appliance.noise(slot, khz) }
+      noise *= power(background_decibels + loss_decibels(metres, khz))
       deviations[slot][carrier] = F64(amplitude) * (noise / 2.0).sqrt()
     }
   }
 
-  @deviations = deviations
+  deviations
 }
 
 // The wire loses more at higher frequencies.
