@@ -4,6 +4,8 @@
 // interval, so a cycle of the 50 Hz mains has 16 slots of one symbol each. Slot 0 begins at the
 // rising zero crossing.
 
+must not panic
+
 pub const carriers = 64
 pub const slots = 16
 

@@ -1,6 +1,8 @@
 // What a receiver reads. A signal is any iterator of the symbols of one frame, so a driver can hand
 // them over as they arrive, and nothing has to store them.
 
+must not panic
+
 import ./band { Symbol }
 
 // A signal that's held in memory.
