@@ -23,3 +23,20 @@ SPEC.md is a brief, so these were decided without the owner.
 5. Map changes travel in the fallback mode, and a meter takes one whole or not at all.
 6. A reading arrives as it was sent, or is refused.
 7. Whatever was lost or forgotten, the two ends can still talk in the fallback mode.
+
+## Other rules that a user would notice
+- A frame carries at most 4,095 bytes, since its header has 12 bits for the size.
+- A carrier holds from 0 to 10 bits. There's no error-correcting code, so one wrong point loses a
+  mapped frame, and nothing is sent again unless the caller does it.
+- A sounding takes 0.66 s. It only sees the noise of that time, so an appliance that starts later
+  calls for another.
+- A meter drops its plan when it sounds the line, and the hub keeps only the plan from the latest
+  whole sounding.
+- A line whose plan would be no faster than the fallback mode gets no plan.
+- A meter takes any whole offer that fits, even a stale one. The hub then refuses its readings as
+  naming an unknown map, until it sends a new offer.
+- A meter refuses an offer that's too large from its header alone. It holds any other frame's bytes
+  while it reads them, and that can be 4 KB for a command.
+- The hub answers any meter's sounding, and keeps what it learns until `forget`. It saves nothing
+  across a restart.
+- A meter's slots are counted from its own mains, so it may be on any phase.

@@ -1,3 +1,94 @@
 # mainslink
-A power-line link for reading meters over a village's mains. It measures the noise on each carrier
-through the mains cycle, and negotiates maps of how many bits each can safely hold.
+A power-line link for reading meters over a village's mains. Mills add noise at particular
+frequencies, and dimmers at particular moments of the mains cycle. The hub measures each of 64
+carriers in each of the cycle's 16 slots, and gives the meter maps of how many bits each can safely
+hold. Similar maps are merged to fit the meter's memory, and a slow fallback mode needs no map at all.
+
+## Using it
+Add the package with `stet add DIR village/mainslink`, where DIR is this folder.
+
+```stet
+import village/mainslink { Dimmer, Hub, Line, Meter, Mill }
+
+fn main() {
+  var line = Line(metres: 600, seed: 1)
+  line.switch_on(:mill(Mill { khz: 42, decibels: 35 }))
+  line.switch_on(:dimmer(Dimmer { slot: 3, decibels: 32 }))
+
+  // The meter sounds the line, and the hub offers it at most three maps.
+  var hub = Hub(margin: 3), meter = Meter(address: 7, room: 3)
+  _ = hub.receive(line.carry(meter.sound()))
+  _ = meter.receive(line.carry(hub.offer(7)))
+
+  event = hub.receive(line.carry(meter.send("1204.5 kWh"))) catch refusal {
+    Console.print("Refused: {refusal}")
+    return
+  }
+
+  if event is :reading(reading) {
+    Console.print("Meter {reading.meter}: {reading.bytes.utf8_lossy()}")
+  }
+}
+```
+
+`stet run demo/main.stet` follows a meter through a new mill and a power cut, and draws its maps:
+
+      slot map  31 kHz                                                    94 kHz
+         2   0  9899888752...2468888888888888888888788887877777777642.2466667666
+         3   1  ..........................11.1.1.11.11111111111211111.1221122222
+         4   2  2233333332..12344443344444444444444444444444444445442.2344445454
+
+At the end of the demo, the line carries 6.4 kbit/s in the fallback mode, 30 with one map, 231 with
+three and 247 with sixteen. A map takes 32 bytes, and a meter's set of them, its *plan*, 16 more.
+
+The package does no input or output. Sending returns an iterator of symbols, to be put on the wire
+from the slot `start`, and `receive` takes any iterator of one frame's symbols. So a modem's driver
+can stand in for `Line`. The caller decides who speaks when, and what to do next:
+
+| When | Do this |
+|-|-|
+| The hub gets `:sounded(meter)` | Send `hub.offer(meter)`. |
+| The hub refuses a frame as `:unknown_map(meter)` | Send `hub.offer(meter)`, and ask for the reading again. |
+| Readings come in the fallback mode unasked | Send `hub.offer(meter)` if `hub.link(meter)` has a plan, or else ask for a sounding now and then. |
+| The hub keeps refusing frames as `:damaged(meter)` | Send `hub.ask_for_sounding(meter)`. |
+| A meter gets `:sounding_wanted` | Send `meter.sound()`. |
+| Either end refuses a frame as `:not_for_us` | Nothing. It overheard someone else. |
+
+`hub.send` carries your own bytes to a meter, and `meter.send_in_fallback` is for a reading that has
+to get through. Each file in src/ describes its part of the wire format, and NOTES.md has the
+decisions that SPEC.md left open.
+
+## What's proved
+- In every plan that a hub holds, no carrier in any slot has more bits than the quality recorded for
+  it allows after the hub's margin, however the maps were merged.
+- A merged map has, on each carrier, the smaller of its two originals' bits.
+- A meter never holds more maps than it has room for, and a hub's plan for it never has more than
+  the room that the hub recorded.
+- An offer's bytes encode the hub's plan, and they decode to exactly that plan.
+- If a header names a plan, and the hub has none of that name for that meter, the frame is refused
+  before its body is read.
+- Every symbol of an offer or a request for a sounding is made by the fallback mode, and a meter
+  accepts no header that names a plan. A frame that's refused changes nothing at either end.
+- A point is read correctly if the noise on each axis is less than half the distance to its neighbor.
+- No signal can make a hub or a meter panic, unless your own iterator does.
+
+## What's only tested
+- Measuring the quality, the table of how much quality each number of bits needs, and that a good
+  line gets a fast plan.
+- That bytes are spread over the carriers as the plan says, against a version that goes a bit at a
+  time, and that frames read back in both modes.
+- That the most similar maps are merged first. The choice is greedy, so it may not be the best.
+- That the fallback mode survives losing three of a block's eight symbols, or 24 neighboring
+  carriers.
+- That one offer mends the link after lost frames, stale offers and restarts, and that every frame
+  comes to an end.
+- The simulated line. Its noise is Gaussian, and nothing here has been tried on a real wire.
+
+Each frame's CRC-32 is checked at run time. That's also what refuses a frame from a different plan
+that has the same 12-bit name, as one in 4,095 does.
+
+## Speed
+`stet build bench/main.stet -o tmp/bench && tmp/bench` times each end. On one x86-64 core, the
+largest frame, of 4,095 bytes, takes 8 µs to send by maps and 13 µs to read, and it lasts 129 ms on
+the wire. Measuring a line and planning for it takes 0.1 ms. With a margin of 3 dB, none of 40,000
+such frames was lost on the simulated line, and with no margin, 26 were.
