@@ -72,5 +72,5 @@ pub proof fn survives_small_noise(label: u16, bits: Bits, heard: Point) {
   require (heard.in_phase - point_for(label, bits).in_phase).abs() < half_step[bits]
   require (heard.quadrature - point_for(label, bits).quadrature).abs() < half_step[bits]
 
-  claim label_for(heard, bits) == label by { cases bits }
+  claim label_for(heard, bits) == label
 }

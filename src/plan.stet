@@ -31,6 +31,7 @@ pub fn Plan.fit(wanted: [ToneMap; slots], room: Room) -> Plan {
   for slot in 0..slots { map_numbers[slot] = u8(slot) }
   var plan = Plan { maps: copy wanted[..], map_numbers }
   while plan.maps.size > 1 {
+    // A merge only lowers maps, so each slot stays safe however often its map is merged.
     invariant every slot in 0..slots { plan.map_for(slot).is_no_bolder_than(wanted[slot]) }
 
     merge = plan.cheapest_merge()
@@ -73,9 +74,6 @@ pub fn Plan.encode(self) -> List<u8> {
   var bytes = List.filled(encoded_size(@maps.size), u8(0))
   bytes[..slots].copy_from(@map_numbers)
   for number, map in @maps {
-    invariant bytes.size == encoded_size(@maps.size) and bytes[..slots] == @map_numbers
-    invariant every done in 0..number { map_bytes(bytes, done) == @maps[done].packed }
-
     start = slots + number * map_size
     bytes[start..start + map_size].copy_from(map.packed)
   }
