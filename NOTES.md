@@ -3,6 +3,10 @@
 ## Open questions
 SPEC.md is a brief, so these were decided without the owner.
 
+- **Should a meter refuse a stale offer?** It doesn't, so rule 1 fails at a meter that's given an
+  offer from before its latest sounding. Refusing one needs a number for each sounding, on the wire
+  and in the meter. A meter that restarted would then have to sound the line again, where today one
+  offer restores its plan.
 - **Where does the package stop?** It works on one point for each carrier of each symbol. The
   modem chip below it does the FFT, finds the start of a frame and the mains' zero crossing, and
   corrects each carrier's gain and phase.

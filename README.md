@@ -72,6 +72,11 @@ decisions that SPEC.md left open.
 - A point is read correctly if the noise on each axis is less than half the distance to its neighbor.
 - No signal can make a hub or a meter panic, unless your own iterator does.
 
+## Where the proofs stop
+- **A stale offer can overload a carrier.** An offer doesn't say which sounding it answers, so a
+  meter takes an old one too, with bits that a later sounding has ruled out. Always send a new
+  `hub.offer(meter)`, and never one that you kept.
+
 ## What's only tested
 - Measuring the quality, the table of how much quality each number of bits needs, and that a good
   line gets a fast plan.

@@ -65,6 +65,27 @@ test "when a mill starts, readings are refused until the line is sounded again" 
   expect delivers(edit hub, meter, edit line, some_bytes(500))
 }
 
+// The proof that a meter's plan is safe stops here, since an offer doesn't say which sounding it
+// answers.
+test "a stale offer overloads a carrier, until the hub refuses a reading and offers again" {
+  var hub = Hub(), meter = Meter(7, room: 3), line = Line(600, 1)
+  negotiate(edit hub, edit meter, edit line)
+  stale = hub.offer(7)
+  line.switch_on(:mill(Mill { khz: 63, decibels: 45 }))
+  negotiate(edit hub, edit meter, edit line)
+  carrier = 63 - 31
+  expect (try hub.link(7)).survey.qualities[0][carrier] == -6
+  expect (try meter.plan).map_for(0).bits(carrier) == 0
+
+  expect meter.receive(line.carry(stale)) == :maps_changed
+  expect (try meter.plan).map_for(0).bits(carrier) == 8
+  expect hub.receive(line.carry(meter.send("1204.5 kWh"))) fails :unknown_map(7)
+
+  expect meter.receive(line.carry(hub.offer(7))) == :maps_changed
+  expect (try meter.plan).map_for(0).bits(carrier) == 0
+  expect delivers(edit hub, meter, edit line, "1204.5 kWh")
+}
+
 test "the margin absorbs noise that grows after the sounding" {
   // The second line is about 6 dB worse at the top of the band.
   (margin, survives) = each((u8(0), false), (u8(7), true))
