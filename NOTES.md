@@ -7,6 +7,9 @@ SPEC.md is a brief, so these were decided without the owner.
   offer from before its latest sounding. Refusing one needs a number for each sounding, on the wire
   and in the meter. A meter that restarted would then have to sound the line again, where today one
   offer restores its plan.
+- **Is a map unknown if only its name is known?** Rule 4 is taken to be about the name, which is a
+  12-bit hash. So a reading by a different plan of the same name is accepted if its bytes come out
+  right. Putting the whole plan under the frame's CRC-32 would refuse it, and change the wire format.
 - **Where does the package stop?** It works on one point for each carrier of each symbol. The
   modem chip below it does the FFT, finds the start of a frame and the mains' zero crossing, and
   corrects each carrier's gain and phase.
@@ -37,8 +40,8 @@ SPEC.md is a brief, so these were decided without the owner.
 - A meter drops its plan when it sounds the line, and the hub keeps only the plan from the latest
   whole sounding.
 - A line whose plan would be no faster than the fallback mode gets no plan.
-- A meter takes any whole offer that fits, even a stale one. The hub then refuses its readings as
-  naming an unknown map, until it sends a new offer.
+- A meter takes any whole offer that fits, even a stale one. Unless that plan has the same name as
+  the hub's, the hub then refuses its readings as naming an unknown map, until it sends a new offer.
 - A meter refuses an offer that's too large from its header alone. It holds any other frame's bytes
   while it reads them, and that can be 4 KB for a command.
 - The hub answers any meter's sounding, and keeps what it learns until `forget`. It saves nothing

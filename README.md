@@ -76,6 +76,10 @@ decisions that SPEC.md left open.
 - **A stale offer can overload a carrier.** An offer doesn't say which sounding it answers, so a
   meter takes an old one too, with bits that a later sounding has ruled out. Always send a new
   `hub.offer(meter)`, and never one that you kept.
+- **The hub knows a plan only by its 12-bit name,** which one other plan in 4,095 shares. It reads a
+  frame from such a plan by its own. If that garbles the bytes, the CRC-32 refuses them as damaged.
+  But a short reading may never touch a carrier on which the two differ, and is then accepted, with
+  the right bytes.
 
 ## What's only tested
 - Measuring the quality, the table of how much quality each number of bits needs, and that a good
@@ -89,8 +93,7 @@ decisions that SPEC.md left open.
   comes to an end.
 - The simulated line. Its noise is Gaussian, and nothing here has been tried on a real wire.
 
-Each frame's CRC-32 is checked at run time. That's also what refuses a frame from a different plan
-that has the same 12-bit name, as one in 4,095 does.
+Each frame's CRC-32 is checked at run time.
 
 ## Speed
 `stet build bench/main.stet -o tmp/bench && tmp/bench` times each end. On one x86-64 core, the

@@ -65,7 +65,7 @@ test "the hub's frames reach a meter, and its own echo is ignored" {
   expect hub.send(7, [0; 4096]) fails TooLong { size: 4096 }
 }
 
-test "a different plan that happens to have the same name fails the checksum" {
+test "a frame that a different plan of the same name garbles fails the checksum" {
   var hub = Hub(), meter = Meter(7, room: 4), rng = random.new(1)
   agree(edit hub, edit meter)
   var bytes = (try meter.plan).encode()

@@ -1,5 +1,5 @@
 // Both ends on a noisy line, through the package's public names.
-import mainslink { Appliance, Dimmer, Hub, Line, Meter, Mill, Recording, Symbol }
+import mainslink { Appliance, Dimmer, Hub, Line, Meter, Mill, Recording, Symbol, slots }
 import random
 
 fn village(seed: Int) -> Line {
@@ -84,6 +84,40 @@ test "a stale offer overloads a carrier, until the hub refuses a reading and off
   expect meter.receive(line.carry(hub.offer(7))) == :maps_changed
   expect (try meter.plan).map_for(0).bits(carrier) == 0
   expect delivers(edit hub, meter, edit line, "1204.5 kWh")
+}
+
+fn negotiated_past_a_dimmer(seed: Int) -> (Hub, Meter) {
+  var hub = Hub(), meter = Meter(7, room: 3), line = Line(100, seed)
+  line.switch_on(:dimmer(Dimmer { slot: 3, decibels: 32 }))
+  negotiate(edit hub, edit meter, edit line)
+  (hub, meter)
+}
+
+// Returns a hub and a meter whose plans differ, but have the same name.
+fn namesakes() -> (Hub, Meter) {
+  (hubs_seed, meters_seed) = each((115, 126), (193, 58), (146, 225))
+  (hub, meter) = (negotiated_past_a_dimmer(hubs_seed).0, negotiated_past_a_dimmer(meters_seed).1)
+  expect hub.link(7)?.plan?.name() == meter.plan?.name()
+  expect hub.link(7)?.plan?.encode() != meter.plan?.encode()
+  (hub, meter)
+}
+
+test "a reading by a namesake of the hub's plan gets through, unless it meets their difference" {
+  var (hub, meter) = namesakes()
+  expect hub.receive(meter.send("1204.5 kWh")) is :reading(reading)
+    and reading.bytes == "1204.5 kWh".bytes
+  expect hub.receive(meter.send(some_bytes(4095))) fails :damaged(7)
+}
+
+test "a reading by a namesake of the hub's plan never arrives changed" {
+  var (hub, meter) = namesakes()
+  for start in 0..slots {
+    for size in [0, 1, 10, 76, 77, 300] {
+      bytes = some_bytes(size)
+      event = hub.receive(meter.send(bytes, start)) catch :damaged(7) { continue }
+      expect event is :reading(reading) and reading.bytes == bytes
+    }
+  }
 }
 
 test "the margin absorbs noise that grows after the sounding" {
