@@ -6,7 +6,7 @@
 
 must not panic
 
-import ./band { Bits, max_bits }
+import ./band { Bits, Carrier, Symbol, max_bits }
 
 // Half the distance between neighboring points, by the number of bits. Each gives its grid an RMS
 // size of band.amplitude. A carrier with no bits has one point, at the center.
@@ -29,6 +29,12 @@ fn step_reciprocals() -> [u32; max_bits + 1] {
 }
 
 pub data Point { in_phase: i16, quadrature: i16 }
+
+pub spec fn point_on(symbol: Symbol, carrier: Carrier) -> Point {
+  Point { in_phase: symbol.in_phase[carrier], quadrature: symbol.quadrature[carrier] }
+}
+
+pub spec fn lowest_bits(label: u16, bits: Bits) -> u16 { label & ((u16(1) << bits) - 1) }
 
 // Any bits of the label above the lowest `bits` are ignored.
 pub inline fn point_for(label: u16, bits: Bits) -> Point {
@@ -64,6 +70,11 @@ inline fn code_for(level: i16, axis_bits: AxisBits, bits: Bits) -> u32 {
   from_edge = u32((i32(level) + half_width).clamp(0, 2 * half_width - 1))
   position = (from_edge * reciprocals[bits]) >> reciprocal_shift
   position ^ (position >> 1)
+}
+
+// A point holds no more bits than it's asked to.
+pub proof fn ignores_higher_bits(label: u16, bits: Bits) {
+  claim point_for(label, bits) == point_for(lowest_bits(label, bits), bits)
 }
 
 // Noise of less than half a step on each axis never changes a label.

@@ -5,11 +5,14 @@
 
 must not panic
 
-import ./band { Bits, Slot, Symbol, carriers, max_bits, silence, slot_after }
-import ./constellation { Point }
+part proofs/mapped
+
+import cursor/low_bits { number_at }
+import ./band { Bits, Carrier, Slot, Symbol, carriers, max_bits, silence, slot_after, slots }
+import ./constellation { Point, lowest_bits, point_on }
 import ./plan { Plan }
 import ./scrambler
-import ./tone_map { PackedBits }
+import ./tone_map { PackedBits, ToneMap }
 
 // How far a frame has got: the slot of its next symbol, and how many bits came before that.
 pub data Position { slot: Slot, bit: Int = 0 } where bit >= 0
@@ -22,8 +25,40 @@ const window_size = carriers * max_bits / 8 + 8
 type Widths = [PackedBits; carriers]
 type BitInByte = Int where 0 <= it < 8
 
+// What a carrier holds, in a symbol that has this map and that begins at this bit of the bytes.
+spec fn label_at(bytes: [u8], bit: Int, map: ToneMap, carrier: Carrier) -> u16 {
+  u16.wrap(number_at(bytes, bit + map.bits_below(carrier), map.bits(carrier)))
+}
+
+// The point that a carrier sends, in a symbol that goes in this slot and begins at this bit.
+pub spec fn point_at(bytes: [u8], plan: Plan, slot: Slot, bit: Int, carrier: Carrier) -> Point {
+  map = plan.map_for(slot)
+  scrambled_point(label_at(bytes, bit, map, carrier), map.bits(carrier), slot, carrier)
+}
+
+spec fn scrambled_point(label: u16, bits: Bits, slot: Slot, carrier: Carrier) -> Point {
+  opaque
+  constellation.point_for(label ^ scrambler.pattern[slot][carrier], bits)
+}
+
 // Returns the next of the symbols that carry the bytes, or none if they've all been sent.
 pub fn next_symbol(bytes: [u8], plan: Plan, edit at: Position) -> Symbol? {
+  claim (result is none) == (old at.bit >= 8 * bytes.size)
+
+  // Each carrier gets the next bits, and just as many as its own slot's map gives it.
+  claim if result is some(symbol) {
+    every carrier in 0..carriers {
+      point_on(symbol, carrier) == point_at(bytes, plan, old at.slot, old at.bit, carrier)
+    }
+  }
+
+  claim if result is none {
+    at == old at
+  } else {
+    at.slot == (old at.slot + 1) % slots
+      and at.bit == old at.bit + plan.map_for(old at.slot).bits_below(carriers)
+  }
+
   first = at.bit / 8
   if first >= bytes.size { return none }
   map = plan.map_for(at.slot)
@@ -32,7 +67,22 @@ pub fn next_symbol(bytes: [u8], plan: Plan, edit at: Position) -> Symbol? {
   var window = [u8(0); window_size]
   size = min(window_size, bytes.size - first)
   window[..size].copy_from(bytes[first..first + size])
-  symbol = modulate(split(window, at.bit % 8, widths), widths, at.slot)
+  labels = split(window, at.bit % 8, widths)
+  symbol = modulate(labels, widths, at.slot)
+  prove every carrier in 0..carriers {
+    point_on(symbol, carrier) == point_at(bytes, plan, at.slot, at.bit, carrier)
+  } by {
+    widths_add_up(map, widths, carrier)
+    window_has_same_number(
+      bytes,
+      first,
+      window,
+      at.bit % 8 + map.bits_below(carrier),
+      map.bits(carrier),
+    )
+    scrambling_ignores_higher_bits(labels[carrier], map.bits(carrier), at.slot, carrier)
+  }
+
   at = Position { slot: slot_after(at.slot), bit: at.bit + map.bits_per_symbol() }
   symbol
 }
@@ -62,8 +112,18 @@ pub fn receive<S: Iterator of Symbol>(
 
 // Returns each carrier's label, with the bits that follow it still above it.
 fn split(window: [u8; window_size], skipped: BitInByte, widths: Widths) -> [u16; carriers] {
+  claim every carrier in 0..carriers {
+    begins_with_number(result[carrier], window, skipped + widths[..carrier].sum(), widths[carrier])
+  }
+
   var labels = [u16(0); carriers], bit = skipped
   for carrier in 0..carriers {
+    invariant bit == skipped + widths[..carrier].sum()
+    invariant every done in 0..carrier {
+      begins_with_number(labels[done], window, skipped + widths[..done].sum(), widths[done])
+    }
+
+    proof load_begins_with_number(window, bit, widths[carrier])
     labels[carrier] = u16.wrap(window.load_le32(bit / 8) >> (bit % 8))
     bit += Int(widths[carrier])
   }
@@ -91,6 +151,10 @@ fn join(
 }
 
 simd fn modulate(labels: [u16; carriers], widths: Widths, slot: Slot) -> Symbol {
+  claim every carrier in 0..carriers {
+    point_on(result, carrier) == scrambled_point(labels[carrier], widths[carrier], slot, carrier)
+  }
+
   var symbol = silence
   for carrier in 0..carriers {
     label = labels[carrier] ^ scrambler.pattern[slot][carrier]

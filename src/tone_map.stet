@@ -39,6 +39,15 @@ pub fn ToneMap.bits(self, carrier: Carrier) -> Bits {
   }
 }
 
+// How many bits the carriers below this one hold between them.
+pub spec fn ToneMap.bits_below(self, carrier: Int) -> Int {
+  require 0 <= carrier <= carriers
+
+  claim 0 <= result <= carrier * max_bits
+
+  if carrier == 0 { 0 } else { @bits_below(carrier - 1) + @bits(carrier - 1) }
+}
+
 // Returns every carrier's bits at once, for vector code.
 internal inline fn ToneMap.unpacked(self) -> [PackedBits; carriers] {
   claim every carrier in 0..carriers { result[carrier] == @bits(carrier) }
@@ -52,9 +61,15 @@ internal inline fn ToneMap.unpacked(self) -> [PackedBits; carriers] {
 pub fn ToneMap.bits_per_symbol(self) -> Int {
   claim 0 <= result <= carriers * max_bits
   claim result == range_list(0, map_size).sum(at => @bits(at) + @bits(map_size + at))
+  claim result == @bits_below(carriers)
 
   var total = 0
-  for pair in @packed { total += Int(pair % 16 + pair / 16) }
+  for at, pair in @packed {
+    invariant total == @bits_below(at) + @bits_below(map_size + at) - @bits_below(map_size)
+
+    total += Int(pair % 16 + pair / 16)
+  }
+
   total
 }
 
