@@ -77,6 +77,14 @@ pub proof fn ignores_higher_bits(label: u16, bits: Bits) {
   claim point_for(label, bits) == point_for(lowest_bits(label, bits), bits)
 }
 
+// Whether noise has moved a point by less than half a step on each axis. A carrier that has no bits
+// can take any noise.
+pub spec fn is_near(heard: Point, sent: Point, bits: Bits) -> Bool {
+  bits == 0
+    or ((Int(heard.in_phase) - sent.in_phase).abs() < half_step[bits]
+      and (Int(heard.quadrature) - sent.quadrature).abs() < half_step[bits])
+}
+
 // Noise of less than half a step on each axis never changes a label.
 pub proof fn survives_small_noise(label: u16, bits: Bits, heard: Point) {
   require Int(label) < 1 << bits

@@ -6,8 +6,13 @@
 
 must not panic
 
-import ./band { Symbol, amplitude, carriers, silence, slots }
+part proofs/fallback
+
+import cursor/low_bits { bit_at }
+import ./band { Carrier, Symbol, amplitude, carriers, silence, slots }
+import ./constellation { Point, is_near, point_on }
 import ./scrambler
+import ./signal { heard, listen }
 
 pub const block_size = 8
 const copies = 8
@@ -17,31 +22,114 @@ pub const bits_per_cycle = slots * carriers / copies
 
 type CopyNumber = Int where 0 <= it < copies
 
+pub spec fn symbol_count(size: Int) -> Int { (size + block_size - 1) / block_size * copies }
+
+// The point that a carrier sends, in one of the symbols that carry the bytes.
+pub spec fn point_at(bytes: [u8], index: Int, carrier: Carrier) -> Point {
+  require index >= 0
+
+  number = index % copies
+  bit = index / copies * carriers + (carrier + carriers - number * stride) % carriers
+  is_high = (bit_at(bytes, bit) == 1) != is_flipped(number, carrier)
+  Point { in_phase: if is_high { amplitude } else { -amplitude }, quadrature: 0 }
+}
+
+spec fn is_flipped(number: CopyNumber, carrier: Carrier) -> Bool {
+  scrambler.pattern[number][carrier] & 1 == 1
+}
+
+// Whether one of the symbols that carry the bytes has arrived, with each point near its place.
+pub spec fn is_legible(symbol: Symbol?, bytes: [u8], index: Int) -> Bool {
+  opaque
+
+  require index >= 0
+
+  symbol is some(arrived) and every carrier in 0..carriers {
+    is_near(point_on(arrived, carrier), point_at(bytes, index, carrier), 1)
+  }
+}
+
+// Whether these are the first of the symbols that carry the bytes, give or take a little noise.
+pub spec fn carries(symbols: [Symbol?], bytes: [u8]) -> Bool {
+  every index in 0..symbols.size { is_legible(symbols[index], bytes, index) }
+}
+
 // Returns one of the symbols that carry the bytes, or none if that's past the last. The last block
 // is padded with zeros.
 pub fn symbol_at(bytes: [u8], index: Size) -> Symbol? {
+  claim (result is none) == (index >= symbol_count(bytes.size))
+  claim if result is some(symbol) {
+    every carrier in 0..carriers { point_on(symbol, carrier) == point_at(bytes, index, carrier) }
+  }
+
   start = index / copies * block_size
   if start >= bytes.size { return none }
-  modulate(bytes[start..].load_le64_padded(), index % copies)
+  block = bytes[start..].load_le64_padded()
+  proof low_bits.padded_load_matches(block, bytes, start)
+  modulate(block, index % copies)
 }
 
 // Fills the bytes from the signal, and returns false if that ends too soon.
 pub fn receive<S: Iterator of Symbol>(edit signal: S, edit bytes: [u8]) -> Bool fails S.Failure {
+  claim heard().size <= symbol_count(bytes.size)
+  claim if succeeds and result { heard().size == symbol_count(bytes.size) }
+
+  // Whatever was sent comes back.
+  claim every sent: List<u8> {
+    if sent.size == bytes.size and carries(heard(), sent) { succeeds and result and bytes == sent }
+  }
+
   var votes = [[i16(0); carriers]; copies]
   for start in 0..bytes.size by block_size {
+    invariant heard().size == start
+    invariant every sent: List<u8> {
+      if sent.size == bytes.size and carries(heard(), sent) {
+        every at in 0..start { bytes[at] == sent[at] }
+      }
+    }
+
     for number in 0..copies {
-      heard = signal.next() else return false
-      votes[number] = votes_by_bit(heard, number)
+      invariant heard().size == start + number
+      invariant every sent: List<u8> {
+        if sent.size == bytes.size and carries(heard(), sent) {
+          (every at in 0..start { bytes[at] == sent[at] })
+            and every done in 0..number { are_right(votes[done], sent, start) }
+        }
+      }
+
+      symbol = listen(edit signal) else return false
+      votes[number] = votes_by_bit(symbol, number)
+      prove every sent: List<u8> {
+        if is_legible(symbol, sent, start + number) { are_right(votes[number], sent, start) }
+      } by {
+        legible_copy_votes_right(symbol, sent, start, number)
+      }
     }
 
     size = min(block_size, bytes.size - start)
-    bytes[start..start + size].copy_from(majority(votes).le_bytes()[..size])
+    block = majority(votes)
+    prove every sent: List<u8> {
+      if every number in 0..copies { are_right(votes[number], sent, start) } {
+        every at in 0..block_size { block.le_bytes()[at] == byte_or_zero(sent, start + at) }
+      }
+    } by {
+      right_votes_give_the_block(votes, sent, start)
+    }
+
+    bytes[start..start + size].copy_from(block.le_bytes()[..size])
   }
 
   true
 }
 
 simd fn modulate(block: u64, number: CopyNumber) -> Symbol {
+  claim every carrier in 0..carriers {
+    is_high = has_bit(block, (carrier + carriers - number * stride) % carriers)
+      != is_flipped(number, carrier)
+    result.in_phase[carrier] == (if is_high { amplitude } else { -amplitude })
+      and result.quadrature[carrier] == 0
+  }
+
   moved = block.rotate_left(number * stride)
   var symbol = silence
   for carrier in 0..carriers {
@@ -53,10 +141,16 @@ simd fn modulate(block: u64, number: CopyNumber) -> Symbol {
 }
 
 // Returns each carrier's vote, in the place of the bit that it carried.
-simd fn votes_by_bit(heard: Symbol, number: CopyNumber) -> [i16; carriers] {
+simd fn votes_by_bit(symbol: Symbol, number: CopyNumber) -> [i16; carriers] {
+  claim every bit in 0..carriers {
+    carrier = (bit + number * stride) % carriers
+    cast = vote(symbol.in_phase[carrier], symbol.quadrature[carrier])
+    result[bit] == if is_flipped(number, carrier) { -cast } else { cast }
+  }
+
   var by_carrier = [i16(0); carriers], by_bit = [i16(0); carriers]
   for carrier in 0..carriers {
-    cast = vote(heard.in_phase[carrier], heard.quadrature[carrier])
+    cast = vote(symbol.in_phase[carrier], symbol.quadrature[carrier])
     by_carrier[carrier] = if scrambler.pattern[number][carrier] & 1 == 1 { -cast } else { cast }
   }
 
@@ -74,6 +168,10 @@ inline fn vote(in_phase: i16, quadrature: i16) -> i16 {
 }
 
 simd fn majority(votes: [[i16; carriers]; copies]) -> u64 {
+  claim every bit in 0..carriers {
+    has_bit(result, bit) == (range_list(0, copies).sum(number => votes[number][bit]) > 0)
+  }
+
   var block = u64(0)
   for bit in 0..carriers {
     var tally = i32(0)
