@@ -93,3 +93,12 @@ pub proof fn survives_small_noise(label: u16, bits: Bits, heard: Point) {
 
   claim label_for(heard, bits) == label
 }
+
+pub proof fn near_point_is_read(heard: Point, label: u16, bits: Bits) {
+  require is_near(heard, point_for(label, bits), bits)
+
+  claim label_for(heard, bits) == lowest_bits(label, bits)
+
+  ignores_higher_bits(label, bits)
+  if bits > 0 { survives_small_noise(lowest_bits(label, bits), bits, heard) }
+}

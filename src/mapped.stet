@@ -9,9 +9,10 @@ part proofs/mapped
 
 import cursor/low_bits { number_at }
 import ./band { Bits, Carrier, Slot, Symbol, carriers, max_bits, silence, slot_after, slots }
-import ./constellation { Point, lowest_bits, point_on }
+import ./constellation { Point, is_near, lowest_bits, point_on }
 import ./plan { Plan }
 import ./scrambler
+import ./signal { heard, listen }
 import ./tone_map { PackedBits, ToneMap }
 
 // How far a frame has got: the slot of its next symbol, and how many bits came before that.
@@ -39,6 +40,32 @@ pub spec fn point_at(bytes: [u8], plan: Plan, slot: Slot, bit: Int, carrier: Car
 spec fn scrambled_point(label: u16, bits: Bits, slot: Slot, carrier: Carrier) -> Point {
   opaque
   constellation.point_for(label ^ scrambler.pattern[slot][carrier], bits)
+}
+
+// How many bits fit in this many symbols, if the first goes in the slot `start`.
+pub spec fn bits_in(count: Int, plan: Plan, start: Slot) -> Int {
+  claim result >= 0
+
+  if count <= 0 { return 0 }
+  bits_in(count - 1, plan, start) + plan.map_for((start + count - 1) % slots).bits_below(carriers)
+}
+
+// Whether one of the symbols that carry the bytes has arrived, with each point near its place.
+pub spec fn is_legible(symbol: Symbol?, bytes: [u8], plan: Plan, start: Slot, index: Int) -> Bool {
+  opaque
+
+  require index >= 0
+
+  slot = (start + index) % slots
+  symbol is some(arrived) and every carrier in 0..carriers {
+    sent = point_at(bytes, plan, slot, bits_in(index, plan, start), carrier)
+    is_near(point_on(arrived, carrier), sent, plan.map_for(slot).bits(carrier))
+  }
+}
+
+// Whether these are the first of the symbols that carry the bytes, give or take a little noise.
+pub spec fn carries(symbols: [Symbol?], bytes: [u8], plan: Plan, start: Slot) -> Bool {
+  every index in 0..symbols.size { is_legible(symbols[index], bytes, plan, start, index) }
 }
 
 // Returns the next of the symbols that carry the bytes, or none if they've all been sent.
@@ -94,16 +121,49 @@ pub fn receive<S: Iterator of Symbol>(
   start: Slot,
   edit bytes: [u8],
 ) -> Bool fails S.Failure {
+  claim every index in 0..heard().size { bits_in(index, plan, start) < 8 * bytes.size }
+
+  // Whatever was sent comes back.
+  claim every sent: List<u8> {
+    if sent.size == bytes.size and carries(heard(), sent, plan, start) {
+      succeeds and result and bytes == sent
+    }
+  }
+
   var at = Position { slot: start }
   while at.bit / 8 < bytes.size {
-    heard = signal.next() else return false
+    invariant at.slot == (start + heard().size) % slots
+    invariant at.bit == bits_in(heard().size, plan, start)
+    invariant every index in 0..heard().size { bits_in(index, plan, start) < 8 * bytes.size }
+    invariant every sent: List<u8> {
+      if sent.size == bytes.size and carries(heard(), sent, plan, start) {
+        agree_on_bits(bytes, sent, 0, at.bit)
+      }
+    }
+
+    spec earlier = heard()
+    symbol = listen(edit signal) else return false
     map = plan.map_for(at.slot)
     widths = map.unpacked()
     first = at.bit / 8
 
-    window = join(demodulate(heard, widths, at.slot), widths, bytes[first], at.bit % 8)
+    spec before = bytes
+    labels = demodulate(symbol, widths, at.slot)
+    window = join(labels, widths, bytes[first], at.bit % 8)
     size = min(window_size, bytes.size - first)
     bytes[first..first + size].copy_from(window[..size])
+    prove every sent: List<u8> {
+      if sent.size == bytes.size and carries(heard(), sent, plan, start) {
+        agree_on_bits(bytes, sent, 0, at.bit + map.bits_below(carriers))
+      }
+    } by {
+      prove carries(earlier, sent, plan, start)
+      legible_symbol_gives_labels(symbol, sent, plan, start, earlier.size, widths)
+      widths_add_up(map, widths, carriers)
+      prove agree_on_bits(window, sent, first, at.bit % 8 + map.bits_below(carriers))
+      copying_extends_agreement(before, window, bytes, sent, at.bit, map.bits_below(carriers))
+    }
+
     at = Position { slot: slot_after(at.slot), bit: at.bit + map.bits_per_symbol() }
   }
 
@@ -138,13 +198,46 @@ fn join(
   last_byte: u8,
   kept: BitInByte,
 ) -> [u8; window_size] {
+  claim every sent: List<u8>, first: Size {
+    if continues(sent, first, last_byte, kept)
+        and are_labels_of(labels, widths, sent, 8 * first + kept) {
+      agree_on_bits(result, sent, first, kept + widths[..carriers].sum())
+    }
+  }
+
   var window = [u8(0); window_size], bit = kept
   var pending = u32(last_byte) & ((u32(1) << kept) - 1)
   for carrier in 0..carriers {
+    invariant bit == kept + widths[..carrier].sum()
+    invariant carrier == 0 or window[bit / 8] == u8.wrap(pending)
+    invariant every sent: List<u8>, first: Size {
+      if continues(sent, first, last_byte, kept)
+          and are_labels_of(labels, widths, sent, 8 * first + kept) {
+        is_packed(window, pending, sent, first, bit)
+      }
+    }
+
+    spec before = window
+    spec waiting = pending
     pending |= u32(labels[carrier]) << (bit % 8)
     window.store_le32(bit / 8, pending)
     pending >>= (bit % 8 + Int(widths[carrier])) / 8 * 8
+    prove every sent: List<u8>, first: Size {
+      if continues(sent, first, last_byte, kept)
+          and are_labels_of(labels, widths, sent, 8 * first + kept) {
+        is_packed(window, pending, sent, first, bit + widths[carrier])
+      }
+    } by {
+      packing_a_label(before, waiting, window, sent, first, bit, labels[carrier], widths[carrier])
+    }
+
     bit += Int(widths[carrier])
+  }
+
+  prove every sent: List<u8>, first: Size {
+    if is_packed(window, pending, sent, first, bit) { agree_on_bits(window, sent, first, bit) }
+  } by {
+    packed_window_agrees(window, pending, sent, first, bit)
   }
 
   window
@@ -166,11 +259,15 @@ simd fn modulate(labels: [u16; carriers], widths: Widths, slot: Slot) -> Symbol 
   symbol
 }
 
-simd fn demodulate(heard: Symbol, widths: Widths, slot: Slot) -> [u16; carriers] {
+simd fn demodulate(symbol: Symbol, widths: Widths, slot: Slot) -> [u16; carriers] {
+  claim every carrier in 0..carriers {
+    result[carrier] == unscrambled_label(point_on(symbol, carrier), widths[carrier], slot, carrier)
+  }
+
   var labels = [u16(0); carriers]
   for carrier in 0..carriers {
     bits = Int(widths[carrier])
-    point = Point { in_phase: heard.in_phase[carrier], quadrature: heard.quadrature[carrier] }
+    point = Point { in_phase: symbol.in_phase[carrier], quadrature: symbol.quadrature[carrier] }
     scrambling = scrambler.pattern[slot][carrier] & ((u16(1) << bits) - 1)
     labels[carrier] = constellation.label_for(point, bits) ^ scrambling
   }
