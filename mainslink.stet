@@ -25,6 +25,9 @@ import ./src/refusal
 import ./src/signal
 import ./src/sounding
 import ./src/tone_map
+import ./src/constellation
+
+pub type Point = constellation.Point
 
 // The two ends.
 pub type Hub = hub.Hub

@@ -5,7 +5,8 @@
 must not panic
 
 import crc
-import ./band { Slot, Symbol, slots }
+import ./band { Carrier, Slot, Symbol, carriers, slots }
+import ./constellation { Point, point_on }
 import ./fallback
 import ./header { Address, Header, Kind, PayloadSize, header_size, max_payload }
 import ./mapped { Position }
@@ -25,6 +26,22 @@ pub type Transmission {
 } where bytes.size >= header_size
   claim @header.plan == @plan?.name()
   claim @bytes[..header_size] == @header.encode()
+  claim @bytes.size == header_size + @header.size + checksum_size
+  claim if @plan is some(plan) {
+    in_body = max(@sent - header_size, 0)
+    plan.is_worth_using()
+      and @at.slot == (body_start(@header) + in_body) % slots
+      and @at.bit == mapped.bits_in(in_body, plan, body_start(@header))
+  }
+
+  // Every frame ends, since each symbol adds one to `sent`.
+  claim @sent <= most_symbols(@header)
+
+// A frame takes at most a symbol a byte and one mains cycle more, before any known symbols.
+pub spec fn most_symbols(header: Header) -> Int {
+  known = if header.kind == :sounding { sounding.symbol_count } else { 0 }
+  header_size + header.size + checksum_size + slots + known
+}
 
 pub fn in_fallback(meter: Address, kind: Kind, payload: [u8], start: Slot) -> Transmission {
   require payload.size <= max_payload
@@ -62,7 +79,8 @@ pub fn check_size(payload: [u8]) fails TooLong {
 }
 
 fn build(header: Header, payload: [u8], take plan: Frozen<Plan>?) -> Transmission {
-  proved require header.plan == plan?.name()
+  proved require header.plan == plan?.name() and header.size == payload.size
+  proved require if plan is some(named) { named.is_worth_using() }
 
   var bytes = List<u8>()
   bytes.reserve(header_size + header.size + checksum_size)
@@ -76,27 +94,65 @@ pub spec fn Transmission.payload(self) -> [u8] {
   @bytes.slice(header_size, header_size + @header.size) else []
 }
 
-pub Transmission is Iterator {
-  fn next(edit self) -> Symbol? { @next_symbol() }
+pub spec fn Transmission.symbols_sent(self) -> Int { @sent }
+
+// Whether the frame still has bits to send, after this many symbols.
+pub spec fn Transmission.has_bits_for(self, index: Int) -> Bool {
+  if @plan is some(plan) and index >= header_size {
+    mapped.bits_in(index - header_size, plan, body_start(@header)) < 8 * @body().size
+  } else {
+    index < fallback.symbol_count(@bytes.size)
+  }
 }
 
-fn Transmission.next_symbol(edit self) -> Symbol? {
-  // Every symbol of a frame that isn't a reading is in the fallback mode, until its bytes run out.
-  claim if @header.kind != :reading and fallback.symbol_at(@bytes, old @sent) is some(symbol) {
-    result == symbol
-  }
+// The point that a carrier sends in one of those symbols. The first goes in the slot `start`, and
+// each of the others in the slot after.
+pub spec fn Transmission.point_at(self, index: Int, carrier: Carrier) -> Point {
+  require index >= 0
 
-  claim if @header.kind != :reading and @header.kind != :sounding {
-    result == fallback.symbol_at(@bytes, old @sent)
+  if @plan is some(plan) and index >= header_size {
+    bit = mapped.bits_in(index - header_size, plan, body_start(@header))
+    mapped.point_at(@body(), plan, (@header.start + index) % slots, bit, carrier)
+  } else {
+    fallback.point_at(@bytes, index, carrier)
   }
+}
 
-  if @plan is some(plan) and @sent >= header_size {
-    return mapped.next_symbol(@bytes[header_size..], plan, edit @at)
+spec fn Transmission.body(self) -> [u8] { @bytes[header_size..] }
+
+pub Transmission is Iterator {
+  fn next(edit self) -> Symbol? {
+    claim if (old self).has_bits_for(old @sent) {
+      result is some(symbol) and every carrier in 0..carriers {
+        point_on(symbol, carrier) == (old self).point_at(old @sent, carrier)
+      }
+    } else {
+      result is none or @header.kind == :sounding
+    }
+
+    claim @sent == old @sent + if result is none { 0 } else { 1 }
+    claim @header == old @header and @bytes == old @bytes and identical(@plan, old @plan)
+
+    // Every symbol of a frame that isn't a reading is in the fallback mode, until its bytes run
+    // out.
+    claim if @header.kind != :reading and fallback.symbol_at(@bytes, old @sent) is some(symbol) {
+      result == symbol
+    }
+
+    claim if @header.kind != :reading and @header.kind != :sounding {
+      result == fallback.symbol_at(@bytes, old @sent)
+    }
+
+    symbol = if @plan is some(plan) and @sent >= header_size {
+      proof mapped.ends_in_time(@body().size, plan, body_start(@header), @sent - header_size)
+      try mapped.next_symbol(@bytes[header_size..], plan, edit @at)
+    } else {
+      try (fallback.symbol_at(@bytes, @sent) else known_symbol(@header, @sent))
+    }
+
+    @sent += 1
+    symbol
   }
-
-  symbol = try (fallback.symbol_at(@bytes, @sent) else known_symbol(@header, @sent))
-  @sent += 1
-  symbol
 }
 
 fn known_symbol(header: Header, index: Size) -> Symbol? {

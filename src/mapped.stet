@@ -50,6 +50,15 @@ pub spec fn bits_in(count: Int, plan: Plan, start: Slot) -> Int {
   bits_in(count - 1, plan, start) + plan.map_for((start + count - 1) % slots).bits_below(carriers)
 }
 
+// A plan that's worth using takes at most a symbol a byte, and one mains cycle more.
+pub proof fn ends_in_time(size: Int, plan: Plan, start: Slot, index: Int) {
+  require index >= 0, plan.is_worth_using()
+
+  claim if bits_in(index, plan, start) < 8 * size { index < size + slots }
+
+  cycles_beat_the_fallback_mode(index, plan, start)
+}
+
 // Whether one of the symbols that carry the bytes has arrived, with each point near its place.
 pub spec fn is_legible(symbol: Symbol?, bytes: [u8], plan: Plan, start: Slot, index: Int) -> Bool {
   opaque
@@ -121,6 +130,9 @@ pub fn receive<S: Iterator of Symbol>(
   start: Slot,
   edit bytes: [u8],
 ) -> Bool fails S.Failure {
+  proved require plan.is_worth_using()
+
+  claim terminates
   claim every index in 0..heard().size { bits_in(index, plan, start) < 8 * bytes.size }
 
   // Whatever was sent comes back.
@@ -131,9 +143,10 @@ pub fn receive<S: Iterator of Symbol>(
   }
 
   var at = Position { slot: start }
+  spec var count = 0
   while at.bit / 8 < bytes.size {
-    invariant at.slot == (start + heard().size) % slots
-    invariant at.bit == bits_in(heard().size, plan, start)
+    invariant count == heard().size
+    invariant at.slot == (start + count) % slots and at.bit == bits_in(count, plan, start)
     invariant every index in 0..heard().size { bits_in(index, plan, start) < 8 * bytes.size }
     invariant every sent: List<u8> {
       if sent.size == bytes.size and carries(heard(), sent, plan, start) {
@@ -141,7 +154,11 @@ pub fn receive<S: Iterator of Symbol>(
       }
     }
 
+    decreases bytes.size + slots - count
+
     spec earlier = heard()
+    proof ends_in_time(bytes.size, plan, start, count)
+    spec count += 1
     symbol = listen(edit signal) else return false
     map = plan.map_for(at.slot)
     widths = map.unpacked()

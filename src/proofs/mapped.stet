@@ -260,3 +260,49 @@ proof fn copying_extends_agreement(
     byte_or_zero(window, at - first) == byte_or_zero(sent, at)
   }
 }
+
+proof fn first_cycle_has_every_slot(plan: Plan, start: Slot) {
+  claim bits_in(slots, plan, start) == plan.bits_per_cycle()
+
+  prove every count in 0..slots + 1 {
+    bits_in(count, plan, start)
+      == bits_before_slot(plan, min(start + count, slots))
+        - bits_before_slot(plan, start)
+        + bits_before_slot(plan, max(start + count - slots, 0))
+  }
+}
+
+spec fn bits_before_slot(plan: Plan, end: Int) -> Int {
+  require 0 <= end <= slots
+
+  claim result == range_list(0, end).sum(slot => plan.map_for(slot).bits_per_symbol())
+
+  if end == 0 {
+    0
+  } else {
+    bits_before_slot(plan, end - 1) + plan.map_for(end - 1).bits_below(carriers)
+  }
+}
+
+proof fn each_cycle_has_every_slot(count: Int, plan: Plan, start: Slot) {
+  require count >= 0
+
+  claim bits_in(count + slots, plan, start) == bits_in(count, plan, start) + plan.bits_per_cycle()
+
+  if count == 0 {
+    first_cycle_has_every_slot(plan, start)
+  } else {
+    each_cycle_has_every_slot(count - 1, plan, start)
+  }
+}
+
+proof fn cycles_beat_the_fallback_mode(count: Int, plan: Plan, start: Slot) {
+  require count >= 0, plan.is_worth_using()
+
+  claim bits_in(count, plan, start) >= 8 * (count - slots)
+
+  if count >= slots {
+    each_cycle_has_every_slot(count - slots, plan, start)
+    cycles_beat_the_fallback_mode(count - slots, plan, start)
+  }
+}
