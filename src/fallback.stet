@@ -181,3 +181,16 @@ simd fn majority(votes: [[i16; carriers]; copies]) -> u64 {
 
   block
 }
+
+// Each block stands alone, so a frame's header and body can be read one after the other.
+pub proof fn blocks_stand_alone(symbol: Symbol?, bytes: [u8], from: Int, to: Int, index: Int) {
+  require 0 <= from <= to <= bytes.size, from % block_size == 0, index >= 0
+  require to == bytes.size or (to % block_size == 0 and from + index < to)
+  require is_legible(symbol, bytes, from + index)
+
+  claim is_legible(symbol, bytes[from..to], index)
+
+  prove every carrier in 0..carriers {
+    point_at(bytes[from..to], index, carrier) == point_at(bytes, from + index, carrier)
+  }
+}

@@ -4,6 +4,8 @@
 
 must not panic
 
+part proofs/frame
+
 import crc
 import ./band { Carrier, Slot, Symbol, carriers, slots }
 import ./constellation { Point, point_on }
@@ -12,6 +14,7 @@ import ./header { Address, Header, Kind, PayloadSize, header_size, max_payload }
 import ./mapped { Position }
 import ./plan { Plan }
 import ./refusal { Refusal, TooLong }
+import ./signal { heard }
 import ./sounding
 
 const checksum_size = 4
@@ -27,6 +30,7 @@ pub type Transmission {
   claim @header.plan == @plan?.name()
   claim @bytes[..header_size] == @header.encode()
   claim @bytes.size == header_size + @header.size + checksum_size
+  claim has_checksum(@bytes[header_size..], @header)
   claim if @plan is some(plan) {
     in_body = max(@sent - header_size, 0)
     plan.is_worth_using()
@@ -94,6 +98,10 @@ pub spec fn Transmission.payload(self) -> [u8] {
   @bytes.slice(header_size, header_size + @header.size) else []
 }
 
+pub spec fn Transmission.is_spread_by(self, plan: Plan) -> Bool {
+  @plan is some(own) and own == plan
+}
+
 pub spec fn Transmission.symbols_sent(self) -> Int { @sent }
 
 // Whether the frame still has bits to send, after this many symbols.
@@ -118,6 +126,33 @@ pub spec fn Transmission.point_at(self, index: Int, carrier: Carrier) -> Point {
   }
 }
 
+// Whether one of those symbols has arrived, with every point less than half a step from its place.
+pub spec fn Transmission.is_legible(self, symbol: Symbol?, index: Int) -> Bool {
+  opaque
+
+  require index >= 0
+
+  if @plan is some(plan) and index >= header_size {
+    mapped.is_legible(symbol, @body(), plan, body_start(@header), index - header_size)
+  } else {
+    fallback.is_legible(symbol, @bytes, index)
+  }
+}
+
+// Whether these are the frame's first symbols, and are legible. Anything may follow its last bit.
+pub spec fn Transmission.is_heard_in(self, symbols: [Symbol?]) -> Bool {
+  every index in 0..symbols.size {
+    if @has_bits_for(index) { @is_legible(symbols[index], index) }
+  }
+}
+
+// The same, for the symbols after its header.
+pub spec fn Transmission.is_body_heard_in(self, symbols: [Symbol?]) -> Bool {
+  every index in 0..symbols.size {
+    if @has_bits_for(header_size + index) { @is_legible(symbols[index], header_size + index) }
+  }
+}
+
 spec fn Transmission.body(self) -> [u8] { @bytes[header_size..] }
 
 pub Transmission is Iterator {
@@ -129,6 +164,9 @@ pub Transmission is Iterator {
     } else {
       result is none or @header.kind == :sounding
     }
+
+    // So a line with no noise meets the condition of the receivers' claims.
+    claim if (old self).has_bits_for(old @sent) { (old self).is_legible(result, old @sent) }
 
     claim @sent == old @sent + if result is none { 0 } else { 1 }
     claim @header == old @header and @bytes == old @bytes and identical(@plan, old @plan)
@@ -161,6 +199,14 @@ fn known_symbol(header: Header, index: Size) -> Symbol? {
 }
 
 pub fn read_header<S: Iterator of Symbol>(edit signal: S) -> Header fails Refusal | S.Failure {
+  claim heard().size <= header_size
+  claim if succeeds { heard().size == header_size }
+  claim every sent: Transmission {
+    if sent.is_heard_in(heard()) { succeeds and result == sent.header }
+  } by {
+    header_is_carried(sent, heard())
+  }
+
   var bytes = [u8(0); header_size]
   if not fallback.receive(edit signal, edit bytes) { fail Refusal.bad_header }
   Header.decode(bytes) else fail Refusal.bad_header
@@ -170,6 +216,19 @@ pub fn read_header<S: Iterator of Symbol>(edit signal: S) -> Header fails Refusa
 pub fn read_in_fallback<S: Iterator of Symbol>(edit signal: S, header: Header) -> List<u8>
     fails Refusal | S.Failure {
   proved require header.plan is none
+
+  claim if succeeds {
+    heard().size == fallback.symbol_count(header.size + checksum_size)
+  }
+
+  claim if succeeds { result.size == header.size }
+  claim every sent: Transmission {
+    if sent.header == header and sent.is_body_heard_in(heard()) {
+      succeeds and result == sent.payload()
+    }
+  } by {
+    fallback_body_is_carried(sent, heard())
+  }
 
   var body = List.filled(header.size + checksum_size, u8(0))
   if not fallback.receive(edit signal, edit body) { fail Refusal.cut_short(header.meter) }
@@ -181,6 +240,14 @@ pub fn read_by_plan<S: Iterator of Symbol>(edit signal: S, header: Header, plan:
     fails Refusal | S.Failure {
   proved require header.plan == plan.name() and plan.is_worth_using()
 
+  claim every sent: Transmission {
+    if sent.header == header and sent.is_spread_by(plan) and sent.is_body_heard_in(heard()) {
+      succeeds and result == sent.payload()
+    }
+  } by {
+    mapped_body_is_carried(sent, plan, heard())
+  }
+
   var body = List.filled(header.size + checksum_size, u8(0))
   if not mapped.receive(edit signal, plan, body_start(header), edit body) {
     fail Refusal.cut_short(header.meter)
@@ -190,12 +257,21 @@ pub fn read_by_plan<S: Iterator of Symbol>(edit signal: S, header: Header, plan:
 }
 
 fn checked_payload(header: Header, take body: List<u8>) -> List<u8> fails Refusal {
+  claim succeeds == has_checksum(body, header)
+  claim if succeeds { result == body[..header.size] }
+
   if body.le32(header.size) is not some(sum) or sum != checksum(header, body[..header.size]) {
     fail Refusal.damaged(header.meter)
   }
 
   body.truncate(header.size)
   body
+}
+
+spec fn has_checksum(body: [u8], header: Header) -> Bool {
+  body.size >= header.size + checksum_size
+    and body.load_le32(header.size)
+      == crc.crc32_of(crc.crc32_of(0, header.encode()), body[..header.size])
 }
 
 fn checksum(header: Header, payload: [u8]) -> u32 {
