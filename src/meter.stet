@@ -5,8 +5,10 @@ must not panic
 import ./band { Slot, Symbol }
 import ./frame { Transmission }
 import ./header { Address, Header }
+import ./mapped
 import ./plan { Plan, Room, encoded_size }
 import ./refusal { Refusal, TooLong }
+import ./signal { heard }
 
 pub type Meter {
   pub readonly address: Address,
@@ -62,6 +64,41 @@ pub fn Meter.receive<S: Iterator of Symbol>(edit self, take signal: S) -> MeterE
   claim if fails or result is not :maps_changed { identical(self, old self) }
   claim @address == old @address and @room == old @room
 
+  // Whatever the signal, a meter accepts only the hub's frames to it, in the fallback mode.
+  claim never uses mapped.receive
+  claim if succeeds {
+    last frame.read_header returned header
+      and header.plan is none
+      and @is_addressed_by(header)
+      and (result is :maps_changed) == (header.kind == :offer)
+  }
+
+  // It takes exactly the plan that it read, and never reads one that's too large for it.
+  claim if succeeds and result is :maps_changed {
+    last frame.read_in_fallback returned offer and @holds(offer)
+  }
+
+  claim before frame.read_in_fallback(_, header) {
+    header.kind != :offer or header.size <= encoded_size(old @room)
+  }
+
+  // If a frame is legible, the meter does as it says.
+  claim every sent: Transmission {
+    if sent.is_heard_in(heard()) {
+      if not @is_addressed_by(sent.header) {
+        fails Refusal.not_for_us
+      } else if sent.header.kind == :command {
+        succeeds and result is :command(command) and command == sent.payload()
+      } else if sent.header.kind == :sounding_request {
+        succeeds and result is :sounding_wanted
+      } else if @can_hold(sent.payload()) {
+        succeeds and result is :maps_changed and @holds(sent.payload())
+      } else {
+        fails
+      }
+    }
+  }
+
   var rest = take signal
   header = frame.read_header(edit rest)
   @check(header)
@@ -74,6 +111,20 @@ pub fn Meter.receive<S: Iterator of Symbol>(edit self, take signal: S) -> MeterE
       :maps_changed
     }
     :reading | :sounding => never
+  }
+}
+
+pub spec fn Meter.is_addressed_by(self, header: Header) -> Bool {
+  header.meter == @address and header.kind is :command | :offer | :sounding_request
+}
+
+pub spec fn Meter.holds(self, offer: [u8]) -> Bool {
+  if @plan is some(plan) { plan.is_encoded_by(offer) } else { offer.is_empty() }
+}
+
+pub spec fn Meter.can_hold(self, offer: [u8]) -> Bool {
+  offer.is_empty() or any plan: Plan {
+    plan.is_encoded_by(offer) and plan.maps.size <= @room and plan.is_worth_using()
   }
 }
 
@@ -91,9 +142,8 @@ fn Meter.check(self, header: Header) fails Refusal {
 fn Meter.accept_offer(edit self, offer: [u8]) fails Refusal {
   proved require offer.size <= encoded_size(@room)
 
-  claim if succeeds {
-    if @plan is some(plan) { plan.is_encoded_by(offer) } else { offer.is_empty() }
-  }
+  claim succeeds == @can_hold(offer)
+  claim if succeeds { @holds(offer) }
 
   if offer.is_empty() {
     @plan = none

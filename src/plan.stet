@@ -87,6 +87,11 @@ pub fn Plan.decode(bytes: [u8]) -> Plan? {
     every plan: Plan { not plan.is_encoded_by(bytes) }
   }
 
+  // No two plans have the same encoding.
+  claim every plan: Plan {
+    if plan.is_encoded_by(bytes) { result == plan }
+  }
+
   count = try Room.of((bytes.size - slots) / map_size)
   if bytes.size != encoded_size(count) { return none }
 
