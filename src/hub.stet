@@ -5,11 +5,12 @@ must not panic
 
 import ./band { Slot, Symbol }
 import ./frame { Transmission }
-import ./header { Address, Header }
+import ./header { Address, Header, header_size }
 import ./link { Link }
 import ./loading { Margin }
 import ./plan { Plan, Room }
 import ./refusal { Refusal, TooLong }
+import ./signal { heard }
 import ./sounding
 
 pub type Hub { pub readonly margin: Margin, links: Map<Address, Link> }
@@ -63,6 +64,39 @@ pub fn Hub.receive<S: Iterator of Symbol>(edit self, take signal: S) -> HubEvent
     }
   }
 
+  // Whatever the signal, a frame that names an unknown map is refused before its body is read.
+  claim every frame.read_header returned header {
+    if (old self).is_unknown_map(header) {
+      fails Refusal.unknown_map(meter) and meter == header.meter and heard().size == header_size
+    }
+  }
+
+  // A reading is from the meter in the header, and has just the bytes that passed the checksum.
+  claim if succeeds and result is :reading(reading) {
+    last frame.read_header returned header
+      and header.kind == :reading
+      and reading.meter == header.meter
+      and reading.is_in_fallback == (header.plan is none)
+      and last frame.checked_payload(header, _) returned payload
+      and reading.bytes == payload
+  }
+
+  // A legible reading arrives as it was sent, in the fallback mode or by the hub's own plan.
+  claim every sent: Transmission {
+    if sent.is_heard_in(heard()) and (old self).can_read(sent) {
+      succeeds
+        and result is :reading(reading)
+        and reading.meter == sent.header.meter
+        and reading.bytes == sent.payload()
+    }
+  }
+
+  claim every sent: Transmission {
+    if sent.is_heard_in(heard()) and (old self).is_unknown_map(sent.header) {
+      fails Refusal.unknown_map(_)
+    }
+  }
+
   var rest = take signal
   header = frame.read_header(edit rest)
   @receive_body(edit rest, header)
@@ -85,7 +119,13 @@ fn Hub.receive_body<S: Iterator of Symbol>(edit self, edit signal: S, header: He
   }
 }
 
-spec fn Hub.is_unknown_map(self, header: Header) -> Bool {
+pub spec fn Hub.can_read(self, sent: Transmission) -> Bool {
+  by_our_plan =
+    @link(sent.header.meter) is some(link) and link.plan is some(plan) and sent.is_spread_by(plan)
+  sent.header.kind == :reading and (sent.plan is none or by_our_plan)
+}
+
+pub spec fn Hub.is_unknown_map(self, header: Header) -> Bool {
   header.plan is some(name)
     and not (@link(header.meter) is some(link) and link.plan is some(plan) and plan.name() == name)
 }
