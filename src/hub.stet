@@ -3,7 +3,7 @@
 
 must not panic
 
-import ./band { Slot, Symbol }
+import ./band { Slot, Symbol, slots }
 import ./frame { Transmission }
 import ./header { Address, Header, header_size }
 import ./link { Link }
@@ -94,6 +94,27 @@ pub fn Hub.receive<S: Iterator of Symbol>(edit self, take signal: S) -> HubEvent
   claim every sent: Transmission {
     if sent.is_heard_in(heard()) and (old self).is_unknown_map(sent.header) {
       fails Refusal.unknown_map(_)
+    }
+  }
+
+  // The link that it stores has this sounding's measurements, and the room that the meter stated.
+  // The header and the room take one mains cycle, so the known symbols begin in the same slot.
+  claim if succeeds and result is :sounded(meter) {
+    last frame.read_header returned header
+      and header.kind == :sounding
+      and header.meter == meter
+      and @link(meter) is some(link)
+      and heard().size >= slots
+      and link.survey.is_measured_from(heard()[slots..], header.start)
+      and last frame.checked_payload(header, _) returned payload
+      and payload == [u8(link.room)]
+  }
+
+  // A legible sounding is accepted if it isn't cut short, however noisy its known symbols are.
+  claim every sent: Transmission, room: Room {
+    is_sounding = sent.header.kind == :sounding and sent.payload() == [u8(room)]
+    if is_sounding and sent.is_heard_in(heard()) and not heard().has(none) {
+      succeeds and result == :sounded(sent.header.meter) and @link(sent.header.meter)?.room == room
     }
   }
 
