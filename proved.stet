@@ -1,7 +1,9 @@
 // This file is only here for its proofs, and the package's users can't import it.
 
-import ./mainslink { Hub, HubEvent, Meter, MeterEvent, Symbol, Transmission }
+import ./mainslink { Hub, HubEvent, Meter, MeterEvent, Slot, Symbol, Transmission, slots }
 import ./src/frame { most_symbols }
+import ./src/loading { is_safe }
+import ./src/signal { heard }
 
 // A generic function is proved for the types that it's given. A proof knows nothing about what a
 // port will answer, so this driver stands for every signal, including one that ends or fails.
@@ -43,4 +45,45 @@ pub fn count_symbols(edit sending: Transmission) -> Int {
   }
 
   count
+}
+
+// These claims are only about the offer that the hub would make now. A stale one can break them.
+pub fn meter_hears_current_offer(hub: Hub, edit meter: Meter, start: Slot) {
+  spec address = old meter.address
+  spec offer = hub.offer(address, start)
+
+  // It's taken, whatever the meter held before, unless the hub has planned for a larger meter.
+  claim if offer.is_heard_in(heard()) and (hub.link(address)?.room else 1) <= meter.room {
+    succeeds
+  }
+
+  // The meter then has the hub's plan, or neither has one.
+  claim if offer.is_heard_in(heard()) and succeeds {
+    if meter.plan is some(plan) {
+      hub.link(address) is some(link) and link.plan is some(offered) and offered == plan
+    } else {
+      hub.link(address)?.plan is none
+    }
+  }
+
+  // So none of its carriers has more bits than the hub's latest measurement and margin allow.
+  claim if offer.is_heard_in(heard()) and succeeds and meter.plan is some(plan) {
+    hub.link(address) is some(link) and every slot in 0..slots {
+      is_safe(plan.map_for(slot), link.survey.qualities[slot], hub.margin)
+    }
+  }
+
+  // And the hub can read whatever it sends.
+  claim if offer.is_heard_in(heard()) and succeeds {
+    every reading: List<u8>, slot: Slot {
+      if meter.send(reading, slot) returns sent { hub.can_read(sent) }
+    }
+  }
+
+  _ = meter.receive(Driver {})
+}
+
+// Whatever either end has lost or forgotten, the hub can read what's sent in the fallback mode.
+pub proof fn fallback_needs_no_agreement(hub: Hub, meter: Meter, reading: List<u8>, start: Slot) {
+  claim if meter.send_in_fallback(reading, start) returns sent { hub.can_read(sent) }
 }

@@ -52,6 +52,7 @@ pub fn in_fallback(meter: Address, kind: Kind, payload: [u8], start: Slot) -> Tr
 
   claim result.header == Header { meter, kind, size: payload.size, start, plan: none }
   claim result.plan is none and result.payload() == payload
+  claim result.symbols_sent() == 0
 
   build(Header { meter, kind, size: payload.size, start, plan: none }, payload, none)
 }
@@ -66,7 +67,7 @@ pub fn by_plan(
   require payload.size <= max_payload
   proved require plan.is_worth_using()
 
-  claim result.header.kind == :reading and result.header.meter == meter
+  claim result.is_new(meter, :reading, start)
   claim identical(result.plan, some(old plan)) and result.payload() == payload
 
   build(
@@ -103,6 +104,10 @@ pub spec fn Transmission.is_spread_by(self, plan: Plan) -> Bool {
 }
 
 pub spec fn Transmission.symbols_sent(self) -> Int { @sent }
+
+pub spec fn Transmission.is_new(self, meter: Address, kind: Kind, start: Slot) -> Bool {
+  @header.meter == meter and @header.kind == kind and @header.start == start and @sent == 0
+}
 
 // Whether the frame still has bits to send, after this many symbols.
 pub spec fn Transmission.has_bits_for(self, index: Int) -> Bool {

@@ -15,23 +15,35 @@ import ./sounding
 
 pub type Hub { pub readonly margin: Margin, links: Map<Address, Link> }
   claim every _, link in @links { link.margin == @margin }
+  claim every method { @margin == old @margin }
 
 // After `sounded`, the meter is waiting for an offer.
 pub type HubEvent = reading(Reading) | sounded(Address)
 
 pub data Reading { meter: Address, bytes: List<u8>, is_in_fallback: Bool }
 
-pub fn Hub.new(margin: Margin = 3) -> Hub { Hub { margin, links: Map() } }
+pub fn Hub.new(margin: Margin = 3) -> Hub {
+  claim result.margin == margin
+
+  Hub { margin, links: Map() }
+}
 
 // Returns what came of the meter's latest sounding.
 pub fn Hub.link(self, meter: Address) -> read Link? { @links.get(meter) }
 
-pub fn Hub.forget(edit self, meter: Address) { _ = @links.swap_remove(meter) }
+pub fn Hub.forget(edit self, meter: Address) {
+  claim @link(meter) is none
+  claim every other: Address {
+    other == meter or identical(@links.get(other), (old @links).get(other))
+  }
+
+  _ = @links.swap_remove(meter)
+}
 
 // Makes a frame that gives a meter the hub's plan for it, or that tells it to use the fallback mode
 // if the hub has none. It's always safe to send this again.
 pub fn Hub.offer(self, meter: Address, start: Slot = 0) -> Transmission {
-  claim result.header.kind == :offer and result.header.meter == meter and result.plan is none
+  claim result.is_new(meter, :offer, start) and result.plan is none
   claim if @link(meter) is some(link) and link.plan is some(plan) {
     plan.is_encoded_by(result.payload())
   } else {
@@ -43,12 +55,19 @@ pub fn Hub.offer(self, meter: Address, start: Slot = 0) -> Transmission {
 }
 
 pub fn Hub.ask_for_sounding(self, meter: Address, start: Slot = 0) -> Transmission {
+  claim result.is_new(meter, :sounding_request, start) and result.plan is none
+
   frame.in_fallback(meter, :sounding_request, [], start)
 }
 
 // Makes a frame that carries the caller's own bytes to a meter, such as a request for a reading.
 pub fn Hub.send(self, meter: Address, command: [u8], start: Slot = 0) -> Transmission
     fails TooLong {
+  claim fails == (command.size > 4095)
+  claim if succeeds {
+    result.is_new(meter, :command, start) and result.payload() == command
+  }
+
   frame.check_size(command)
   frame.in_fallback(meter, :command, command, start)
 }

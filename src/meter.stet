@@ -18,15 +18,21 @@ pub type Meter {
   pub readonly plan: Frozen<Plan>? = none,
 }
   claim if @plan is some(plan) { plan.maps.size <= @room and plan.is_worth_using() }
+  claim every method { @address == old @address and @room == old @room }
 
 pub type MeterEvent = command(List<u8>) | maps_changed | sounding_wanted
 
-pub fn Meter.new(address: Address, room: Room) -> Meter { Meter { address, room } }
+pub fn Meter.new(address: Address, room: Room) -> Meter {
+  claim result.address == address and result.room == room and result.plan is none
+
+  Meter { address, room }
+}
 
 // Makes a frame that carries a reading, by the meter's plan if it has one. The frame has to go on
 // the wire in the slot `start`.
 pub fn Meter.send(self, reading: [u8], start: Slot = 0) -> Transmission fails TooLong {
   claim fails == (reading.size > 4095)
+  claim if succeeds { result.is_new(@address, :reading, start) }
   claim if succeeds {
     identical(result.plan, @plan) and result.payload() == reading
   }
@@ -39,6 +45,7 @@ pub fn Meter.send(self, reading: [u8], start: Slot = 0) -> Transmission fails To
 // Like `send`, but slow and sure, whatever plan the meter has.
 pub fn Meter.send_in_fallback(self, reading: [u8], start: Slot = 0) -> Transmission fails TooLong {
   claim fails == (reading.size > 4095)
+  claim if succeeds { result.is_new(@address, :reading, start) }
   claim if succeeds { result.plan is none and result.payload() == reading }
 
   frame.check_size(reading)
@@ -52,7 +59,8 @@ pub fn Meter.send_in_fallback(self, reading: [u8], start: Slot = 0) -> Transmiss
 // ever has to hold two plans.
 pub fn Meter.sound(edit self, start: Slot = 0) -> Transmission {
   claim @plan is none
-  claim result.header.kind == :sounding and result.plan is none and result.payload() == [u8(@room)]
+  claim result.is_new(@address, :sounding, start)
+  claim result.plan is none and result.payload() == [u8(@room)]
 
   @plan = none
   frame.in_fallback(@address, :sounding, [u8(@room)], start)
@@ -62,7 +70,6 @@ pub fn Meter.sound(edit self, start: Slot = 0) -> Transmission {
 pub fn Meter.receive<S: Iterator of Symbol>(edit self, take signal: S) -> MeterEvent
     fails Refusal | S.Failure {
   claim if fails or result is not :maps_changed { identical(self, old self) }
-  claim @address == old @address and @room == old @room
 
   // Whatever the signal, a meter accepts only the hub's frames to it, in the fallback mode.
   claim never uses mapped.receive
