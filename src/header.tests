@@ -12,6 +12,13 @@ test "the format, worked by hand" {
   expect sample.encode() == with_checksum([0x34, 0x12, 0xc1, 0xab, 0xf5, 0xde])
 }
 
+test "each kind keeps its code on the wire" {
+  kinds = [Kind.reading, :sounding, :command, :offer, :sounding_request]
+  for index, kind in kinds {
+    expect Header.decode(with_checksum([7, 0, u8(index + 1), 0, 0, 0]))?.kind == kind
+  }
+}
+
 test "a header reads back" (header: Header) { expect Header.decode(header.encode()) == header }
 
 test "one or two wrong bits are always noticed" {

@@ -58,6 +58,8 @@ test "the encoding, worked by hand" {
   expect bytes[16..48] == [0x88; 32] and bytes[48..] == [0x11; 32]
 }
 
+test "the name is the encoding's CRC-32, modulo 4,095, plus one" { expect two_levels.name() == 363 }
+
 test "a plan keeps its maps and name on the way" (bits: [[Bits; carriers]; slots], room: Room) {
   plan = Plan.fit(maps_of(bits), room)
   decoded = try Plan.decode(plan.encode())

@@ -12,6 +12,17 @@ fn survey_of(symbols: [Symbol], start: Slot) -> Survey? {
   measure(edit recording, start)
 }
 
+test "a sounding is 32 cycles of the four corners, chosen by each slot's own pattern" {
+  symbols = symbols_from(5)
+  expect symbols.size == 512
+  for index, symbol in symbols {
+    for carrier, bits in scrambler.pattern[(5 + index) % slots] {
+      expect symbol.in_phase[carrier] == if bits & 1 == 0 { -2896 } else { 2896 }
+      expect symbol.quadrature[carrier] == if bits & 2 == 0 { -2896 } else { 2896 }
+    }
+  }
+}
+
 test "a known error shows in its own slot and carrier, whichever slot the sounding starts in" {
   start = each(0, 5, 15)
   var symbols = symbols_from(start)
