@@ -1,5 +1,7 @@
 // Both ends on a noisy line, through the package's public names.
-import mainslink { Appliance, Dimmer, Hub, Line, Meter, Mill, Recording, Symbol, slots }
+import mainslink {
+  Appliance, Dimmer, Hub, Line, Meter, Mill, Recording, Refusal, Symbol, amplitude, slots,
+}
 import random
 
 fn village(seed: Int) -> Line {
@@ -41,6 +43,24 @@ test "the maps go around the mill's frequency and the dimmer's moments" {
   plan = try meter.plan
   expect plan.map_for(0).bits(42 - 31) == 0 and plan.map_for(0).bits(5) >= 7
   expect plan.map_for(3).bits(5) == 0 and plan.map_for(11) == plan.map_for(3)
+}
+
+// This looks only at the wire and the measurements, and not at the plan or the table of thresholds.
+test "points on the wire are ten deviations of the measured noise apart, after the margin" {
+  (margin, room, start) = each((u8(0), 16, 0), (u8(3), 3, 5), (u8(6), 2, 11))
+  var hub = Hub(margin), meter = Meter(7, room), line = village(10)
+  negotiate(edit hub, edit meter, edit line)
+  qualities = (try hub.link(7)).survey.qualities
+  symbols = meter.send(some_bytes(4095), start).list()
+  expect meter.plan is not none and symbols.size > 4 * slots
+  for index in 8..symbols.size - slots {
+    for carrier, quality in qualities[(start + index) % slots] {
+      apart =
+        (Int(symbols[index].in_phase[carrier]) - symbols[index + slots].in_phase[carrier]).abs()
+      deviation = F64(amplitude) * (10.0.pow(F64(Int(margin) - quality) / 10.0) / 2.0).sqrt()
+      expect apart == 0 or F64(apart) >= 10.0 * deviation
+    }
+  }
 }
 
 test "three maps carry most of what sixteen do, and several times what one does" {
@@ -163,4 +183,23 @@ test "a driver's own failure reaches the caller, and changes nothing" {
   driver = Driver { heard: line.carry(meter.sound()), symbols_left: each(0, 12, 300) }
   expect hub.receive(driver) fails Unplugged {}
   expect hub.link(7) is none
+}
+
+test "a driver that fails partway through an offer leaves the meter's plan whole" {
+  var hub = Hub(), meter = Meter(7, room: 4), line = village(9)
+  negotiate(edit hub, edit meter, edit line)
+  driver = Driver { heard: line.carry(Hub().offer(7)), symbols_left: each(0, 8, 15) }
+  expect meter.receive(driver) fails Unplugged {}
+  expect (try meter.plan).encode() == hub.link(7)?.plan?.encode()
+}
+
+test "a smaller meter in another's place refuses its plan from the header, until it sounds" {
+  var hub = Hub(), larger = Meter(7, room: 4), smaller = Meter(7, room: 2), line = village(9)
+  negotiate(edit hub, edit larger, edit line)
+  driver = Driver { heard: line.carry(hub.offer(7)), symbols_left: 8 }
+  expect smaller.receive(driver) fails Refusal.too_many_maps
+  expect delivers(edit hub, smaller, edit line, "1204.5 kWh")
+
+  negotiate(edit hub, edit smaller, edit line)
+  expect smaller.plan?.maps.size == 2
 }
