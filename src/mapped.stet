@@ -196,9 +196,6 @@ fn split(window: [u8; window_size], skipped: BitInByte, widths: Widths) -> [u16;
   var labels = [u16(0); carriers], bit = skipped
   for carrier in 0..carriers {
     invariant bit == skipped + widths[..carrier].sum()
-    invariant every done in 0..carrier {
-      begins_with_number(labels[done], window, skipped + widths[..done].sum(), widths[done])
-    }
 
     proof load_begins_with_number(window, bit, widths[carrier])
     labels[carrier] = u16.wrap(window.load_le32(bit / 8) >> (bit % 8))
@@ -253,8 +250,6 @@ fn join(
 
   prove every sent: List<u8>, first: Size {
     if is_packed(window, pending, sent, first, bit) { agree_on_bits(window, sent, first, bit) }
-  } by {
-    packed_window_agrees(window, pending, sent, first, bit)
   }
 
   window

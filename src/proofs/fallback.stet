@@ -18,7 +18,6 @@ proof fn legible_copy_votes_right(symbol: Symbol, sent: [u8], start: Int, number
     if bit_at(sent, 8 * start + bit) == 1 { votes[bit] > 0 } else { votes[bit] < 0 }
   } by {
     carrier = (bit + number * stride) % carriers
-    prove (carrier + carriers - number * stride) % carriers == bit
     prove is_near(point_on(symbol, carrier), point_at(sent, start + number, carrier), 1)
   }
 }
@@ -34,6 +33,5 @@ proof fn right_votes_give_the_block(votes: [[i16; carriers]; copies], sent: [u8]
   prove every bit in 0..carriers { Int(has_bit(block, bit)) == bit_at(sent, 8 * start + bit) }
   prove every at in 0..block_size { block.le_bytes()[at] == byte_or_zero(sent, start + at) } by {
     low_bits.field_is_number(block, sent, 8 * start, 8 * at, 8)
-    low_bits.byte_is_number(sent, start + at)
   }
 }

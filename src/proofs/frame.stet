@@ -6,7 +6,6 @@ proof fn header_is_carried(sent: Transmission, symbols: [Symbol?]) {
   claim fallback.carries(symbols, sent.bytes[..header_size])
   claim Header.decode(sent.header.encode()) == sent.header
 
-  header.decoding_undoes_encoding(sent.header)
   prove every index in 0..symbols.size {
     fallback.is_legible(symbols[index], sent.bytes[..header_size], index)
   } by {
@@ -20,6 +19,7 @@ proof fn fallback_body_is_carried(sent: Transmission, symbols: [Symbol?]) {
 
   claim fallback.carries(symbols, sent.body())
 
+  // The header is exactly one block, so the body is sent as it would be on its own.
   prove every index in 0..symbols.size {
     fallback.is_legible(symbols[index], sent.body(), index)
   } by {

@@ -32,14 +32,9 @@ proof fn number_is_in_three_bytes(bytes: [u8], bit: Int, bits: Bits) {
   prove every place in 0..3 {
     (word >> (8 * place)) & 255 == byte_or_zero(bytes, at + place)
   } by {
-    low_bits.byte_is_number(bytes, at + place)
     low_bits.number_is_in_word(bytes, 8 * at, 8 * place, 8)
   }
 
-  prove word & 255 == byte_or_zero(bytes, at)
-  prove (word >> 8) & 255 == byte_or_zero(bytes, at + 1)
-  prove (word >> 16) & 255 == byte_or_zero(bytes, at + 2)
-  prove three_bytes_at(bytes, at) == u32.wrap(word) & 0xff_ffff
   low_bits.number_is_in_word(bytes, 8 * at, bit % 8, bits)
   field_is_in_three_bytes(word, bit % 8, bits)
 }
@@ -55,7 +50,6 @@ proof fn load_begins_with_number(bytes: [u8], bit: Int, bits: Bits) {
   claim begins_with_number(u16.wrap(bytes.load_le32(bit / 8) >> (bit % 8)), bytes, bit, bits)
 
   number_is_in_three_bytes(bytes, bit, bits)
-  prove three_bytes_at(bytes, bit / 8) == bytes.load_le32(bit / 8) & 0xff_ffff
 }
 
 proof fn window_has_same_number(bytes: [u8], first: Int, window: [u8], bit: Int, bits: Int) {
@@ -63,8 +57,6 @@ proof fn window_has_same_number(bytes: [u8], first: Int, window: [u8], bit: Int,
   require every at in 0..window.size { window[at] == byte_or_zero(bytes, first + at) }
 
   claim number_at(window, bit, bits) == number_at(bytes, 8 * first + bit, bits)
-
-  low_bits.same_bits_give_same_number(window, bit, bytes, 8 * first + bit, bits)
 }
 
 proof fn scrambling_ignores_higher_bits(label: u16, bits: Bits, slot: Slot, carrier: Carrier) {
@@ -146,8 +138,6 @@ proof fn number_fits_a_label(bytes: [u8], bit: Int, bits: Bits) {
   require bit >= 0
 
   claim lowest_bits(u16.wrap(number_at(bytes, bit, bits)), bits) == number_at(bytes, bit, bits)
-
-  number_is_in_three_bytes(bytes, bit, bits)
 }
 
 spec fn first_bits(word: u32, count: Int) -> u32 {
@@ -201,11 +191,8 @@ proof fn packing_a_label(
 
   at = first + bit / 8
   number_is_in_three_bytes(sent, 8 * first + bit, bits)
-  prove (8 * first + bit) / 8 == at and (8 * first + bit) % 8 == bit % 8
-  prove u8.wrap(three_bytes_at(sent, at)) == byte_or_zero(sent, at)
   fields_join_up(three_bytes_at(sent, at), bit % 8, bits)
   word_has_whole_bytes(word, sent, at, bit % 8 + bits)
-  prove window[bit / 8] == u8.wrap(word) and window[bit / 8 + 1] == u8.wrap(word >> 8)
 }
 
 proof fn fields_join_up(word: u32, kept: BitInByte, bits: Bits) {
@@ -213,27 +200,12 @@ proof fn fields_join_up(word: u32, kept: BitInByte, bits: Bits) {
     == first_bits(word, kept + bits)
 }
 
-proof fn packed_window_agrees(window: [u8], pending: u32, sent: [u8], first: Int, count: Int) {
-  require count >= 0, is_packed(window, pending, sent, first, count)
-  require byte_or_zero(window, count / 8) == u8.wrap(pending)
-
-  claim agree_on_bits(window, sent, first, count)
-
-  first_bits_twice(byte_or_zero(sent, first + count / 8), count % 8)
-}
-
-proof fn first_bits_twice(byte: u8, count: BitInByte) {
-  claim first_bits(u8.wrap(first_bits(byte, count)), count) == first_bits(byte, count)
-}
-
 proof fn word_has_whole_bytes(word: u32, sent: [u8], at: Int, count: Int) {
   require 0 <= count < 24, word == first_bits(three_bytes_at(sent, at), count)
 
   claim if count >= 8 { u8.wrap(word) == byte_or_zero(sent, at) }
   claim if count >= 16 { u8.wrap(word >> 8) == byte_or_zero(sent, at + 1) }
-  claim word >> (count / 8 * 8) == first_bits(byte_or_zero(sent, at + count / 8), count % 8) by {
-    cases count / 8
-  }
+  claim word >> (count / 8 * 8) == first_bits(byte_or_zero(sent, at + count / 8), count % 8)
 }
 
 proof fn copying_extends_agreement(
@@ -255,10 +227,6 @@ proof fn copying_extends_agreement(
   }
 
   claim agree_on_bits(bytes, sent, 0, bit + added)
-
-  prove every at in first..(bit + added) / 8 {
-    byte_or_zero(window, at - first) == byte_or_zero(sent, at)
-  }
 }
 
 proof fn first_cycle_has_every_slot(plan: Plan, start: Slot) {
