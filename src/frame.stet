@@ -24,7 +24,8 @@ pub type Transmission {
   pub readonly header: Header,
   pub readonly plan: Frozen<Plan>?,
   bytes: List<u8>,
-  sent: Size = 0,
+  sent: Size = 0,  // This leaves out the symbols that go by the plan.
+  sent_by_plan: ProofOnly<Size> = proof_only(0),
   at: Position,
 } where bytes.size >= header_size
   claim @header.plan == @plan?.name()
@@ -32,14 +33,16 @@ pub type Transmission {
   claim @bytes.size == header_size + @header.size + checksum_size
   claim has_checksum(@bytes[header_size..], @header)
   claim if @plan is some(plan) {
-    in_body = max(@sent - header_size, 0)
     plan.is_worth_using()
-      and @at.slot == (body_start(@header) + in_body) % slots
-      and @at.bit == mapped.bits_in(in_body, plan, body_start(@header))
+      and (@sent == header_size or (@sent < header_size and @sent_by_plan == 0))
+      and @at.slot == (body_start(@header) + @sent_by_plan) % slots
+      and @at.bit == mapped.bits_in(@sent_by_plan, plan, body_start(@header))
+  } else {
+    @sent_by_plan == 0
   }
 
-  // Every frame ends, since each symbol adds one to `sent`.
-  claim @sent <= most_symbols(@header)
+  // Every frame ends, since each symbol adds one to this sum.
+  claim @sent + @sent_by_plan <= most_symbols(@header)
 
 // A frame takes at most a symbol a byte and one mains cycle more, before any known symbols.
 pub spec fn most_symbols(header: Header) -> Int {
@@ -103,10 +106,13 @@ pub spec fn Transmission.is_spread_by(self, plan: Plan) -> Bool {
   @plan is some(own) and own == plan
 }
 
-pub spec fn Transmission.symbols_sent(self) -> Int { @sent }
+pub spec fn Transmission.symbols_sent(self) -> Int { @sent + @sent_by_plan }
 
 pub spec fn Transmission.is_new(self, meter: Address, kind: Kind, start: Slot) -> Bool {
-  @header.meter == meter and @header.kind == kind and @header.start == start and @sent == 0
+  @header.meter == meter
+    and @header.kind == kind
+    and @header.start == start
+    and @symbols_sent() == 0
 }
 
 // Whether the frame still has bits to send, after this many symbols.
@@ -162,37 +168,40 @@ spec fn Transmission.body(self) -> [u8] { @bytes[header_size..] }
 
 pub Transmission is Iterator {
   fn next(edit self) -> Symbol? {
-    claim if (old self).has_bits_for(old @sent) {
+    spec index = (old self).symbols_sent()
+
+    claim if (old self).has_bits_for(index) {
       result is some(symbol) and every carrier in 0..carriers {
-        point_on(symbol, carrier) == (old self).point_at(old @sent, carrier)
+        point_on(symbol, carrier) == (old self).point_at(index, carrier)
       }
     } else {
       result is none or @header.kind == :sounding
     }
 
     // So a line with no noise meets the condition of the receivers' claims.
-    claim if (old self).has_bits_for(old @sent) { (old self).is_legible(result, old @sent) }
+    claim if (old self).has_bits_for(index) { (old self).is_legible(result, index) }
 
-    claim @sent == old @sent + if result is none { 0 } else { 1 }
+    claim @symbols_sent() == index + if result is none { 0 } else { 1 }
     claim @header == old @header and @bytes == old @bytes and identical(@plan, old @plan)
 
     // Every symbol of a frame that isn't a reading is in the fallback mode, until its bytes run
     // out.
-    claim if @header.kind != :reading and fallback.symbol_at(@bytes, old @sent) is some(symbol) {
+    claim if @header.kind != :reading and fallback.symbol_at(@bytes, index) is some(symbol) {
       result == symbol
     }
 
     claim if @header.kind != :reading and @header.kind != :sounding {
-      result == fallback.symbol_at(@bytes, old @sent)
+      result == fallback.symbol_at(@bytes, index)
     }
 
-    symbol = if @plan is some(plan) and @sent >= header_size {
-      proof mapped.ends_in_time(@body().size, plan, body_start(@header), @sent - header_size)
-      try mapped.next_symbol(@bytes[header_size..], plan, edit @at)
-    } else {
-      try (fallback.symbol_at(@bytes, @sent) else known_symbol(@header, @sent))
+    if @plan is some(plan) and @sent >= header_size {
+      proof mapped.ends_in_time(@body().size, plan, body_start(@header), @sent_by_plan)
+      symbol = try mapped.next_symbol(@bytes[header_size..], plan, edit @at)
+      @sent_by_plan = proof_only(@sent_by_plan + 1)
+      return symbol
     }
 
+    symbol = try (fallback.symbol_at(@bytes, @sent) else known_symbol(@header, @sent))
     @sent += 1
     symbol
   }

@@ -67,8 +67,9 @@ pub fn Plan.name(self) -> PlanName {
 
 pub fn encoded_size(map_count: Room) -> Size { slots + map_count * map_size }
 
-// Returns a byte for each slot, which is the number of its map, and then the maps.
-pub fn Plan.encode(self) -> List<u8> {
+// Returns a byte for each slot, which is the number of its map, and then the maps. It's inline so
+// that an importer can see that it fits in a frame, without the claims (see test/import.sh).
+pub inline fn Plan.encode(self) -> List<u8> {
   claim @is_encoded_by(result)
 
   var bytes = List.filled(encoded_size(@maps.size), u8(0))
@@ -148,7 +149,11 @@ fn Plan.cheapest_merge(self) -> Merge {
   best
 }
 
-fn Plan.cost_of_lowering(self, number: Slot, bits_left: Int) -> Int {
+const most_bits_per_cycle = slots * carriers * max_bits
+
+type BitsLost = Int where -most_bits_per_cycle <= it <= most_bits_per_cycle
+
+fn Plan.cost_of_lowering(self, number: Slot, bits_left: Int) -> BitsLost {
   require number < @maps.size, 0 <= bits_left <= carriers * max_bits
 
   @map_numbers.count(used => used == number) * (@maps[number].bits_per_symbol() - bits_left)
