@@ -59,41 +59,61 @@ to get through. Each file in src/ describes its part of the wire format, and NOT
 decisions that SPEC.md left open.
 
 ## What's proved
-- In every plan that a hub holds, no carrier in any slot has more bits than the quality recorded for
-  it allows after the hub's margin, however the maps were merged.
+A frame is *legible* if each symbol that holds its bits arrives, and noise has moved no point by half
+the distance to its neighbor on either axis. Carriers that hold no bits can take any noise.
+
+From a sounding to the wire:
+- The link that `hub.receive` stores has the room that the meter stated. Each of its qualities comes
+  from that sounding's errors on its own carrier, in its own slot. Other meters' links don't change.
+- In every plan that a hub holds, no carrier in any slot has more bits than that quality allows after
+  the hub's margin, however the maps were merged.
 - A merged map has, on each carrier, the smaller of its two originals' bits.
-- A meter never holds more maps than it has room for, and a hub's plan for it never has more than
-  the room that the hub recorded.
-- An offer's bytes encode the hub's plan, and they decode to exactly that plan.
-- If a header names a plan, and the hub has none of that name for that meter, the frame is refused
-  before its body is read.
-- Every symbol of an offer or a request for a sounding is made by the fallback mode, and a meter
-  accepts no header that names a plan. A frame that's refused changes nothing at either end.
-- A point is read correctly if the noise on each axis is less than half the distance to its neighbor.
-- No signal can make a hub or a meter panic, unless your own iterator does.
+- A hub's plan fits the stated room, and a meter never holds more maps than it has room for.
+- If the hub's current offer is legible, the meter takes exactly the hub's plan, whatever it held
+  before. It can only refuse if the hub planned for a meter with more room.
+- `meter.send` gives each carrier of each symbol of a reading's body just the bits that the meter's
+  plan has for that slot.
+
+What gets through:
+- A legible reading arrives as it was sent, if it's by the hub's plan or in the fallback mode. So
+  taking one offer mends the link, and the fallback mode works whatever was lost or forgotten.
+- A meter gets every legible command and request that's for it, and the hub takes every legible
+  sounding that isn't cut short.
+- Everything that the hub sends is in the fallback mode.
+- Every frame ends, within 28 symbols more than its payload has bytes. A sounding has 512 more.
+
+Whatever the signal:
+- If a header names a plan, and the hub has none of that name for that meter, `hub.receive` refuses
+  the frame before its body is read.
+- `meter.receive` accepts only the hub's kinds of frame, for its own address and in the fallback
+  mode. If it reports a change of maps, the meter has exactly the plan in the offer that it read.
+- A frame that's refused changes nothing at either end.
+- Neither end panics or reads forever, unless your own iterator panics or hangs.
 
 ## Where the proofs stop
 - **A stale offer can overload a carrier.** An offer doesn't say which sounding it answers, so a
   meter takes an old one too, with bits that a later sounding has ruled out. Always send a new
-  `hub.offer(meter)`, and never one that you kept.
+  `hub.offer(meter)`, and never one that you kept. The hub likewise takes an old sounding as new.
 - **The hub knows a plan only by its 12-bit name,** which one other plan in 4,095 shares. It reads a
   frame from such a plan by its own. If that garbles the bytes, the CRC-32 refuses them as damaged.
   But a short reading may never touch a carrier on which the two differ, and is then accepted, with
   the right bytes.
+- **Damage is checked for at run time,** by a CRC-16 on each header and a CRC-32 on each frame. About
+  one garbled body in four billion would pass.
+- **Slots are counted from a frame's `start`.** It's up to your driver to send it then.
+- The claims about receiving are proved for a `Recording`, and for a driver in proved.stet that may
+  give any symbol, end or fail at any point.
 
 ## What's only tested
-- Measuring the quality, the table of how much quality each number of bits needs, and that a good
-  line gets a fast plan.
-- That bytes are spread over the carriers as the plan says, against a version that goes a bit at a
-  time, and that frames read back in both modes.
+- Turning errors into decibels, the table of how much quality each number of bits needs, and that a
+  good line gets a fast plan.
+- That a meter sends a sounding's known symbols in the slots where the hub expects them.
 - That the most similar maps are merged first. The choice is greedy, so it may not be the best.
 - That the fallback mode survives losing three of a block's eight symbols, or 24 neighboring
   carriers.
-- That one offer mends the link after lost frames, stale offers and restarts, and that every frame
-  comes to an end.
+- The details of the wire format that both ends share: the header's layout, the constellations, the
+  scrambling pattern and the plans' names.
 - The simulated line. Its noise is Gaussian, and nothing here has been tried on a real wire.
-
-Each frame's CRC-32 is checked at run time.
 
 ## Speed
 `stet build bench/main.stet -o tmp/bench && tmp/bench` times each end. On one x86-64 core, the
