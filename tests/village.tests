@@ -155,6 +155,14 @@ test "a line that's too poor for any map stays in the fallback mode" {
   expect meter.plan is none and delivers(edit hub, meter, edit line, "1204.5 kWh")
 }
 
+test "three loud dimmers don't stop the fallback mode on a line that maps can use" {
+  var hub = Hub(), meter = Meter(7, room: 4), line = Line(1200, seed: each(1, 2, 3))
+  for slot in [1, 3, 5] { line.switch_on(:dimmer(Dimmer { slot, decibels: 50 })) }
+  expect delivers(edit hub, meter, edit line, some_bytes(470))
+  negotiate(edit hub, edit meter, edit line)
+  expect meter.plan is not none and delivers(edit hub, meter, edit line, some_bytes(470))
+}
+
 test "a meter's slots needn't line up with the hub's mains" {
   // This meter's slot 0 is the line's slot 5, as on another phase.
   var hub = Hub(), meter = Meter(7, room: 4), line = village(8)
