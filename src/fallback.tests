@@ -61,3 +61,45 @@ test "it gets through a line that's too poor for any map" {
   bytes = rng.bytes(400)
   expect bytes_from(symbols_for(bytes).map(symbol => line.pass(symbol)), 400) == bytes
 }
+
+fn gets_through(edit line: Line, seed: Int) -> Bool {
+  var rng = random.new(seed)
+  bytes = rng.bytes(200)
+  bytes_from(symbols_for(bytes).map(symbol => line.pass(symbol)), bytes.size) == bytes
+}
+
+// On a short line, this runs from noise that barely shows to noise that the receiver clips.
+type Loudness = u8 where 30 <= it <= 90
+
+test "one quiet slot in eight is enough, however loud the others are" (
+  quiet: CopyNumber,
+  dimmers: [Loudness; 6],
+  seed: Int,
+) {
+  // A dimmer rings into the next slot, so these reach the other seven.
+  var line = Line(100, seed)
+  for index, decibels in dimmers {
+    line.switch_on(:dimmer(Dimmer { slot: quiet + 1 + index, decibels }))
+  }
+
+  expect gets_through(edit line, seed)
+}
+
+type Khz = Int where 35 <= it <= 90
+
+test "eight quiet carriers in a row are enough, however loud the others are" (
+  quiet: Khz,
+  mills: [Loudness; 32],
+  seed: Int,
+) {
+  var line = Line(100, seed)
+  for index, decibels in mills {
+    // A mill's whine, and its overtone, have died away 12 kHz to either side.
+    khz = 32 + 2 * index
+    if (khz - quiet).abs() >= 12 and (2 * khz - quiet).abs() >= 12 {
+      line.switch_on(:mill(Mill { khz: u8(khz), decibels }))
+    }
+  }
+
+  expect gets_through(edit line, seed)
+}
