@@ -2,7 +2,7 @@
 //
 // Bytes go in blocks of eight, with one bit on each carrier. A block is sent eight times, and moves
 // up by eight carriers each time. So every bit tries each slot of half a mains cycle, and each
-// eighth of the band, and no one dimmer or mill can reach most of its copies.
+// eighth of the band. The copies vote, and one from a quiet slot and carrier outweighs noisy ones.
 
 must not panic
 
@@ -21,6 +21,21 @@ const stride = carriers / copies
 pub const bits_per_cycle = slots * carriers / copies
 
 type CopyNumber = Int where 0 <= it < copies
+type Vote = i16 where -amplitude <= it <= amplitude
+type Votes = [Vote; carriers]
+
+// How far a point is from the nearer of the two that could have been sent. It's 0 within a
+// sixteenth of the amplitude, and goes up by one each time that the distance doubles.
+const max_error = 7
+
+type Error = u8 where it <= max_error
+type Errors = [Error; carriers]
+
+// What a vote is multiplied by. It's never 0, so a block that's noisy all over is still read.
+const max_weight = 1 << (2 * max_error)
+
+type Weight = i16 where 1 <= it <= max_weight
+type Weights = [Weight; carriers]
 
 pub spec fn symbol_count(size: Int) -> Int { (size + block_size - 1) / block_size * copies }
 
@@ -79,7 +94,8 @@ pub fn receive<S: Iterator of Symbol>(edit signal: S, edit bytes: [u8]) -> Bool 
     if sent.size == bytes.size and carries(heard(), sent) { succeeds and result and bytes == sent }
   }
 
-  var votes = [[i16(0); carriers]; copies]
+  var votes: [Votes; copies] = [[0; carriers]; copies]
+  var errors: [Errors; copies] = [[0; carriers]; copies]
   for start in 0..bytes.size by block_size {
     invariant heard().size == start
     invariant every sent: List<u8> {
@@ -99,6 +115,7 @@ pub fn receive<S: Iterator of Symbol>(edit signal: S, edit bytes: [u8]) -> Bool 
 
       symbol = listen(edit signal) else return false
       votes[number] = votes_by_bit(symbol, number)
+      errors[number] = errors_in(symbol)
       prove every sent: List<u8> {
         if is_legible(symbol, sent, start + number) { are_right(votes[number], sent, start) }
       } by {
@@ -107,13 +124,14 @@ pub fn receive<S: Iterator of Symbol>(edit signal: S, edit bytes: [u8]) -> Bool 
     }
 
     size = min(block_size, bytes.size - start)
-    block = majority(votes)
+    weights = weights_by_bit(errors)
+    block = majority(votes, weights)
     prove every sent: List<u8> {
       if every number in 0..copies { are_right(votes[number], sent, start) } {
         every at in 0..block_size { block.le_bytes()[at] == byte_or_zero(sent, start + at) }
       }
     } by {
-      right_votes_give_the_block(votes, sent, start)
+      right_votes_give_the_block(votes, weights, sent, start)
     }
 
     bytes[start..start + size].copy_from(block.le_bytes()[..size])
@@ -141,14 +159,14 @@ simd fn modulate(block: u64, number: CopyNumber) -> Symbol {
 }
 
 // Returns each carrier's vote, in the place of the bit that it carried.
-simd fn votes_by_bit(symbol: Symbol, number: CopyNumber) -> [i16; carriers] {
+simd fn votes_by_bit(symbol: Symbol, number: CopyNumber) -> Votes {
   claim every bit in 0..carriers {
     carrier = (bit + number * stride) % carriers
     cast = vote(symbol.in_phase[carrier], symbol.quadrature[carrier])
     result[bit] == if is_flipped(number, carrier) { -cast } else { cast }
   }
 
-  var by_carrier = [i16(0); carriers], by_bit = [i16(0); carriers]
+  var by_carrier: Votes = [0; carriers], by_bit: Votes = [0; carriers]
   for carrier in 0..carriers {
     cast = vote(symbol.in_phase[carrier], symbol.quadrature[carrier])
     by_carrier[carrier] = if scrambler.pattern[number][carrier] & 1 == 1 { -cast } else { cast }
@@ -162,20 +180,85 @@ simd fn votes_by_bit(symbol: Symbol, number: CopyNumber) -> [i16; carriers] {
 
 // A point that's far from both of the two that could have been sent is noise, and gets no vote. No
 // other counts for more than a clean one, so a loud copy can't shout down the quiet ones.
-inline fn vote(in_phase: i16, quadrature: i16) -> i16 {
+inline fn vote(in_phase: i16, quadrature: i16) -> Vote {
   is_noise = (i32(in_phase).abs() > 3 * amplitude) | (i32(quadrature).abs() > 2 * amplitude)
   if is_noise { 0 } else { in_phase.clamp(-amplitude, amplitude) }
 }
 
-simd fn majority(votes: [[i16; carriers]; copies]) -> u64 {
+simd fn errors_in(symbol: Symbol) -> Errors {
+  var errors: Errors = [0; carriers]
+  for carrier in 0..carriers {
+    across = (i32(i32(symbol.in_phase[carrier]).abs()) - amplitude).abs()
+    up = i32(symbol.quadrature[carrier]).abs()
+    errors[carrier] = u8(min(((across + up) / (amplitude / 16)).bit_width(), max_error))
+  }
+
+  errors
+}
+
+// Noise can put a point right on the wrong answer, so a vote isn't judged by its own error. A
+// dimmer shows all across its symbol, and a mill all through the block on its carrier. Each step of
+// noise in either halves the vote.
+simd fn weights_by_bit(errors: [Errors; copies]) -> [Weights; copies] {
+  var by_symbol: [Error; copies] = [0; copies]
+  for number in 0..copies { by_symbol[number] = symbol_noise(errors[number]) }
+  by_carrier = carrier_noise(errors, by_symbol)
+
+  var weights: [Weights; copies] = [[1; carriers]; copies]
+  for number in 0..copies {
+    for bit in 0..carriers {
+      noise = by_symbol[number] + by_carrier[(bit + number * stride) % carriers]
+      weights[number][bit] = i16(max_weight) >> noise
+    }
+  }
+
+  weights
+}
+
+// Returns the error that seven eighths of the band reaches, so that mills don't count here.
+inline fn symbol_noise(errors: Errors) -> Error {
+  var noise: Error = 0
+  for level in 1..=max_error {
+    if errors.count(error => error >= u8(level)) >= carriers * 7 / 8 { noise = u8(level) }
+  }
+
+  noise
+}
+
+// Returns the error that each carrier reaches in five eighths of the block. Quiet symbols have the
+// most say, so that dimmers don't count here.
+inline fn carrier_noise(errors: [Errors; copies], by_symbol: [Error; copies]) -> Errors {
+  var says = [u16(0); copies]
+  for number in 0..copies { says[number] = u16(1) << (max_error - by_symbol[number]) }
+  needed = (says.sum() * 5).ceil_div(8)
+
+  var noise: Errors = [0; carriers]
+  for level in 1..=max_error {
+    var reached = [u16(0); carriers]
+    for number, say in says {
+      for carrier in 0..carriers {
+        reached[carrier] += if errors[number][carrier] >= u8(level) { say } else { 0 }
+      }
+    }
+
+    for carrier in 0..carriers {
+      noise[carrier] = if reached[carrier] >= needed { u8(level) } else { noise[carrier] }
+    }
+  }
+
+  noise
+}
+
+simd fn majority(votes: [Votes; copies], weights: [Weights; copies]) -> u64 {
   claim every bit in 0..carriers {
-    has_bit(result, bit) == (range_list(0, copies).sum(number => votes[number][bit]) > 0)
+    tally = range_list(0, copies).sum(number => votes[number][bit] * weights[number][bit])
+    has_bit(result, bit) == (tally > 0)
   }
 
   var block = u64(0)
   for bit in 0..carriers {
     var tally = i32(0)
-    for number in 0..copies { tally += votes[number][bit] }
+    for number in 0..copies { tally += i32(votes[number][bit]) * i32(weights[number][bit]) }
     block |= if tally > 0 { u64(1) << bit } else { 0 }
   }
 

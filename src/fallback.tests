@@ -42,6 +42,17 @@ test "any three of a block's symbols can be replaced" (
   expect bytes_from(symbols, 8) == block.le_bytes()
 }
 
+test "three forged symbols can't win a bit by making the other five look noisy" {
+  // Bit 0 is flipped in each, and the carriers that it takes in the other five are drowned.
+  var symbols = symbols_for([0; 8])
+  for number in 0..3 {
+    symbols[number].in_phase[number * stride] *= -1
+    for other in 3..copies { symbols[number].quadrature[other * stride] = 32767 }
+  }
+
+  expect bytes_from(symbols, 8) == [0; 8]
+}
+
 test "any 24 neighboring carriers can be jammed with the opposite bits" (block: u64) {
   first = each(0, 13, 40)
   var symbols = symbols_for(block.le_bytes())
@@ -62,6 +73,7 @@ test "it gets through a line that's too poor for any map" {
   expect bytes_from(symbols_for(bytes).map(symbol => line.pass(symbol)), 400) == bytes
 }
 
+// Gaussian noise has no limit, so a long search loses about one of these frames in 40,000.
 fn gets_through(edit line: Line, seed: Int) -> Bool {
   var rng = random.new(seed)
   bytes = rng.bytes(200)
