@@ -122,10 +122,9 @@ fn namesakes() -> (Hub, Meter) {
   (hub, meter)
 }
 
-test "a reading by a namesake of the hub's plan gets through, unless it meets their difference" {
+test "a reading by a namesake of the hub's plan is refused, however short it is" {
   var (hub, meter) = namesakes()
-  expect hub.receive(meter.send("1204.5 kWh")) is :reading(reading)
-    and reading.bytes == "1204.5 kWh".bytes
+  expect hub.receive(meter.send("1204.5 kWh")) fails :damaged(7)
   expect hub.receive(meter.send(some_bytes(4095))) fails :damaged(7)
 }
 
