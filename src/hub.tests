@@ -78,3 +78,30 @@ test "a frame that a different plan of the same name garbles fails the checksum"
     }
   }
 }
+
+// Returns a plan of the same name that differs on a few carriers of its first map, from this byte.
+fn namesake_of(plan: Plan, first: Int, edit rng: random.Rng) -> Plan {
+  var bytes = plan.encode()
+  loop {
+    bytes[slots + first + rng.below(4)] = u8(rng.between(0, 10) + 16 * rng.between(0, 10))
+    other = Plan.decode(bytes) else panic("no carrier has more than ten bits")
+    if other.name() == plan.name() and other != plan { return other }
+  }
+}
+
+type FirstByte = Int where 0 <= it <= 28
+type Short = List<u8> where it.size <= 100
+
+test "only the hub's own plan can carry a reading" (
+  first: FirstByte,
+  seed: Int,
+  reading: Short,
+  start: Slot,
+) {
+  var hub = Hub(), meter = Meter(7, room: 4), rng = random.new(seed)
+  agree(edit hub, edit meter)
+  expect hub.receive(meter.send(reading, start)) is :reading(_)
+
+  namesake = Frozen.of(namesake_of(try meter.plan, first, edit rng))
+  expect hub.receive(frame.by_plan(7, namesake, reading, start)) fails :damaged(7)
+}
