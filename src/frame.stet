@@ -1,6 +1,9 @@
 // A frame is a header and then a body, which is the payload and a little-endian CRC-32 of both. The
 // body is spread by the plan that the header names, or else is in the fallback mode. In a sounding,
 // the known symbols come next.
+//
+// Two plans can have the same name. So if there's a plan, the CRC-32 covers its encoding too, ahead
+// of the header, though that isn't sent.
 
 must not panic
 
@@ -19,6 +22,9 @@ import ./sounding
 
 const checksum_size = 4
 
+// The CRC-32 of nothing, which stands for a plan's in the fallback mode.
+const no_plan: u32 = 0
+
 // A frame that's ready to go. It makes one symbol at a time, so a meter never has to store them.
 pub type Transmission {
   pub readonly header: Header,
@@ -31,7 +37,7 @@ pub type Transmission {
   claim @header.plan == @plan?.name()
   claim @bytes[..header_size] == @header.encode()
   claim @bytes.size == header_size + @header.size + checksum_size
-  claim has_checksum(@bytes[header_size..], @header)
+  claim has_checksum(@bytes[header_size..], @header, @plan?.checksum() else no_plan)
   claim if @plan is some(plan) {
     plan.is_worth_using()
       and (@sent == header_size or (@sent < header_size and @sent_by_plan == 0))
@@ -94,7 +100,7 @@ fn build(header: Header, payload: [u8], take plan: Frozen<Plan>?) -> Transmissio
   bytes.reserve(header_size + header.size + checksum_size)
   bytes.extend(header.encode())
   bytes.extend(payload)
-  bytes.put_le32(checksum(header, payload))
+  bytes.put_le32(checksum(plan?.checksum() else no_plan, header, payload))
   Transmission { header, plan, bytes, at: Position { slot: body_start(header) } }
 }
 
@@ -246,7 +252,7 @@ pub fn read_in_fallback<S: Iterator of Symbol>(edit signal: S, header: Header) -
 
   var body = List.filled(header.size + checksum_size, u8(0))
   if not fallback.receive(edit signal, edit body) { fail Refusal.cut_short(header.meter) }
-  checked_payload(header, body)
+  checked_payload(header, body, no_plan)
 }
 
 // Returns the payload of a frame whose header names this plan.
@@ -267,14 +273,15 @@ pub fn read_by_plan<S: Iterator of Symbol>(edit signal: S, header: Header, plan:
     fail Refusal.cut_short(header.meter)
   }
 
-  checked_payload(header, body)
+  checked_payload(header, body, plan.checksum())
 }
 
-fn checked_payload(header: Header, take body: List<u8>) -> List<u8> fails Refusal {
-  claim succeeds == has_checksum(body, header)
+fn checked_payload(header: Header, take body: List<u8>, plan_sum: u32) -> List<u8> fails Refusal {
+  claim succeeds == has_checksum(body, header, plan_sum)
   claim if succeeds { result == body[..header.size] }
 
-  if body.le32(header.size) is not some(sum) or sum != checksum(header, body[..header.size]) {
+  if body.le32(header.size) is not some(sum)
+      or sum != checksum(plan_sum, header, body[..header.size]) {
     fail Refusal.damaged(header.meter)
   }
 
@@ -282,14 +289,14 @@ fn checked_payload(header: Header, take body: List<u8>) -> List<u8> fails Refusa
   body
 }
 
-spec fn has_checksum(body: [u8], header: Header) -> Bool {
+spec fn has_checksum(body: [u8], header: Header, plan_sum: u32) -> Bool {
   body.size >= header.size + checksum_size
     and body.load_le32(header.size)
-      == crc.crc32_of(crc.crc32_of(0, header.encode()), body[..header.size])
+      == crc.crc32_of(crc.crc32_of(plan_sum, header.encode()), body[..header.size])
 }
 
-fn checksum(header: Header, payload: [u8]) -> u32 {
-  crc.crc32(crc.crc32(0, header.encode()), payload)
+fn checksum(plan_sum: u32, header: Header, payload: [u8]) -> u32 {
+  crc.crc32(crc.crc32(plan_sum, header.encode()), payload)
 }
 
 // The fallback mode takes a symbol for each byte.

@@ -48,6 +48,11 @@ test "a frame's bytes, worked by hand" {
   expect bytes[10..] == crc.crc32(0, bytes[..10]).le_bytes()
 }
 
+test "a mapped frame's checksum covers its plan too" {
+  bytes = by_plan(7, uneven_plan(), "hi", 3).bytes
+  expect bytes[10..] == crc.crc32(0, uneven_plan().encode() + bytes[..10]).le_bytes()
+}
+
 test "a body's first symbol uses the map of the slot that it goes in" {
   // Starting in slot 3, the body begins in slot 11, which has no bits, and slot 12 has 64.
   symbols = by_plan(7, uneven_plan(), "four", 3).list()

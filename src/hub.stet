@@ -96,8 +96,15 @@ pub fn Hub.receive<S: Iterator of Symbol>(edit self, take signal: S) -> HubEvent
       and header.kind == :reading
       and reading.meter == header.meter
       and reading.is_in_fallback == (header.plan is none)
-      and last frame.checked_payload(header, _) returned payload
+      and last frame.checked_payload(header, _, _) returned payload
       and reading.bytes == payload
+  }
+
+  // If it names a plan, that checksum covered the whole of the hub's own plan for that meter.
+  claim if succeeds and result is :reading(reading) and not reading.is_in_fallback {
+    @link(reading.meter) is some(link)
+      and link.plan is some(plan)
+      and last frame.checked_payload(_, _, plan.checksum()) returned _
   }
 
   // A legible reading arrives as it was sent, in the fallback mode or by the hub's own plan.
@@ -125,7 +132,7 @@ pub fn Hub.receive<S: Iterator of Symbol>(edit self, take signal: S) -> HubEvent
       and @link(meter) is some(link)
       and heard().size >= slots
       and link.survey.is_measured_from(heard()[slots..], header.start)
-      and last frame.checked_payload(header, _) returned payload
+      and last frame.checked_payload(header, _, _) returned payload
       and payload == [u8(link.room)]
   }
 

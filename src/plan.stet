@@ -59,10 +59,13 @@ pub fn Plan.is_worth_using(self) -> Bool { @bits_per_cycle() > fallback.bits_per
 
 // The name is a hash of the contents and not a serial number, which a hub that restarted would give
 // out again for a different plan.
-pub fn Plan.name(self) -> PlanName {
+pub fn Plan.name(self) -> PlanName { 1 + Int(@checksum() % max_name) }
+
+// The CRC-32 of its encoding.
+pub fn Plan.checksum(self) -> u32 {
   var sum = crc.crc32(0, @map_numbers)
   for map in @maps { sum = crc.crc32(sum, map.packed) }
-  1 + Int(sum % max_name)
+  sum
 }
 
 pub fn encoded_size(map_count: Room) -> Size { slots + map_count * map_size }

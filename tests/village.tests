@@ -126,15 +126,9 @@ test "a reading by a namesake of the hub's plan is refused, however short it is"
   var (hub, meter) = namesakes()
   expect hub.receive(meter.send("1204.5 kWh")) fails :damaged(7)
   expect hub.receive(meter.send(some_bytes(4095))) fails :damaged(7)
-}
-
-test "a reading by a namesake of the hub's plan never arrives changed" {
-  var (hub, meter) = namesakes()
   for start in 0..slots {
     for size in [0, 1, 10, 76, 77, 300] {
-      bytes = some_bytes(size)
-      event = hub.receive(meter.send(bytes, start)) catch :damaged(7) { continue }
-      expect event is :reading(reading) and reading.bytes == bytes
+      expect hub.receive(meter.send(some_bytes(size), start)) fails :damaged(7)
     }
   }
 }
