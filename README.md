@@ -50,7 +50,7 @@ can stand in for `Line`. The caller decides who speaks when, and what to do next
 | The hub gets `:sounded(meter)` | Send `hub.offer(meter)`. |
 | The hub refuses a frame as `:unknown_map(meter)` | Send `hub.offer(meter)`, and ask for the reading again. |
 | Readings come in the fallback mode unasked | Send `hub.offer(meter)` if `hub.link(meter)` has a plan, or else ask for a sounding now and then. |
-| The hub keeps refusing frames as `:damaged(meter)` | Send `hub.ask_for_sounding(meter)`. |
+| The hub keeps refusing frames as `:damaged(meter)` or `:cut_short(meter)` | Send `hub.ask_for_sounding(meter)`. |
 | A meter gets `:sounding_wanted`, or refuses an offer as `:too_many_maps` | Send `meter.sound()`. |
 | Either end refuses a frame as `:not_for_us` | Nothing. It overheard someone else. |
 

@@ -106,6 +106,49 @@ test "a stale offer overloads a carrier, until the hub refuses a reading and off
   expect delivers(edit hub, meter, edit line, "1204.5 kWh")
 }
 
+test "a new offer is stale too, if it arrives while a sounding waits to be sent" {
+  var hub = Hub(), meter = Meter(7, room: 3), line = Line(600, 1)
+  negotiate(edit hub, edit meter, edit line)
+  line.switch_on(:mill(Mill { khz: 63, decibels: 45 }))
+  waiting = meter.sound()
+  expect meter.receive(line.carry(hub.offer(7))) == :maps_changed
+  expect hub.receive(line.carry(waiting)) == :sounded(7)
+
+  carrier = 63 - 31
+  expect (try hub.link(7)).survey.qualities[0][carrier] == -7
+  expect (try meter.plan).map_for(0).bits(carrier) == 8
+  expect hub.receive(line.carry(meter.send("1204.5 kWh"))) fails :unknown_map(7)
+}
+
+test "an old sounding brings its plan back, and readings are refused until there's a new one" {
+  var hub = Hub(), meter = Meter(7, room: 3), line = Line(600, 1)
+  stale = line.carry(meter.sound())
+  line.switch_on(:mill(Mill { khz: 63, decibels: 45 }))
+  negotiate(edit hub, edit meter, edit line)
+
+  expect hub.receive(stale) == :sounded(7)
+  expect meter.receive(line.carry(hub.offer(7))) == :maps_changed
+  expect (try meter.plan).map_for(0).bits(63 - 31) == 8
+  expect hub.receive(line.carry(meter.send(some_bytes(470)))) fails :damaged(7)
+
+  negotiate(edit hub, edit meter, edit line)
+  expect delivers(edit hub, meter, edit line, some_bytes(470))
+}
+
+test "a stale offer that shares the name of a slower plan makes long readings look cut short" {
+  var hub = Hub(), meter = Meter(7, room: 3), line = Line(600, seed: 4191)
+  _ = hub.receive(line.carry(meter.sound()))
+  stale = hub.offer(7)
+  line.switch_on(:mill(Mill { khz: 63, decibels: 45 }))
+  _ = hub.receive(line.carry(meter.sound()))
+  expect meter.receive(line.carry(stale)) == :maps_changed
+  expect hub.link(7)?.plan?.name() == meter.plan?.name()
+  expect hub.receive(line.carry(meter.send(some_bytes(470)))) fails :cut_short(7)
+
+  negotiate(edit hub, edit meter, edit line)
+  expect delivers(edit hub, meter, edit line, some_bytes(470))
+}
+
 fn negotiated_past_a_dimmer(seed: Int) -> (Hub, Meter) {
   var hub = Hub(), meter = Meter(7, room: 3), line = Line(100, seed)
   line.switch_on(:dimmer(Dimmer { slot: 3, decibels: 32 }))
