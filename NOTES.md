@@ -4,12 +4,17 @@
 SPEC.md is a brief, so these were decided without the owner.
 
 - **Should a meter refuse a stale offer?** It doesn't, so rule 1 fails at a meter that's given an
-  offer from before its latest sounding. Refusing one needs a number for each sounding, on the wire
-  and in the meter. A meter that restarted would then have to sound the line again, where today one
-  offer restores its plan.
-- **Is a map unknown if only its name is known?** Rule 4 is taken to be about the name, which is a
-  12-bit hash. So a reading by a different plan of the same name is accepted if its bytes come out
-  right. Putting the whole plan under the frame's CRC-32 would refuse it, and change the wire format.
+  offer from before its latest sounding, or while that sounding waits to be sent. The cost is a
+  refused reading, until a new offer comes. Refusing one needs a number for each sounding, on the
+  wire and in the meter. Then a lost sounding or a meter's restart would call for a new sounding,
+  where today one offer restores the plan. And the rule would still fail if a sounding were sent
+  twice, or a meter reused its numbers after a power cut.
+- **Must the fallback mode work wherever maps do?** It doesn't where mills and dimmers together drown
+  all eight copies of a bit, and offers are then lost too. On one line of 1,400 m with three dimmers
+  and five mills, it lost 16 frames of 20 and maps lost none. An error-correcting code would help,
+  and would change the wire format.
+- **Should a meter limit the size of a command?** It doesn't, so one with room for a single map of 32
+  bytes still sets aside 4 KB for the longest. Each meter would have to state a second limit.
 - **Where does the package stop?** It works on one point for each carrier of each symbol. The
   modem chip below it does the FFT, finds the start of a frame and the mains' zero crossing, and
   corrects each carrier's gain and phase.
@@ -26,7 +31,7 @@ SPEC.md is a brief, so these were decided without the owner.
    part of the mains cycle.
 2. A merged map is never bolder than either original.
 3. A meter is never given more maps than it has room for.
-4. A frame that names an unknown map is refused.
+4. A frame that names an unknown map is refused, even if a known map has the same name.
 5. Map changes travel in the fallback mode, and a meter takes one whole or not at all.
 6. A reading arrives as it was sent, or is refused.
 7. Whatever was lost or forgotten, the two ends can still talk in the fallback mode.
@@ -40,10 +45,7 @@ SPEC.md is a brief, so these were decided without the owner.
 - A meter drops its plan when it sounds the line, and the hub keeps only the plan from the latest
   whole sounding.
 - A line whose plan would be no faster than the fallback mode gets no plan.
-- A meter takes any whole offer that fits, even a stale one. Unless that plan has the same name as
-  the hub's, the hub then refuses its readings as naming an unknown map, until it sends a new offer.
-- A meter refuses an offer that's too large from its header alone. It holds any other frame's bytes
-  while it reads them, and that can be 4 KB for a command.
+- A meter refuses an offer that's too large from its header alone.
 - The hub answers any meter's sounding, and keeps what it learns until `forget`. It saves nothing
   across a restart.
 - A meter's slots are counted from its own mains, so it may be on any phase.

@@ -54,9 +54,9 @@ can stand in for `Line`. The caller decides who speaks when, and what to do next
 | A meter gets `:sounding_wanted`, or refuses an offer as `:too_many_maps` | Send `meter.sound()`. |
 | Either end refuses a frame as `:not_for_us` | Nothing. It overheard someone else. |
 
-`hub.send` carries your own bytes to a meter, and `meter.send_in_fallback` is for a reading that has
-to get through. Each file in src/ describes its part of the wire format, and NOTES.md has the
-decisions that SPEC.md left open.
+`hub.send` carries your own bytes to a meter, and `meter.send_in_fallback` sends a reading that
+doesn't depend on any map. Each file in src/ describes its part of the wire format, and NOTES.md has
+the decisions that SPEC.md left open.
 
 ## What's proved
 A frame is *legible* if each symbol that holds its bits arrives, and noise has moved no point by half
@@ -68,7 +68,7 @@ From a sounding to the wire:
 - In every plan that a hub holds, no carrier in any slot has more bits than that quality allows after
   the hub's margin, however the maps were merged.
 - A merged map has, on each carrier, the smaller of its two originals' bits.
-- A hub's plan fits the stated room, and a meter never holds more maps than it has room for.
+- A hub's plan fits the stated room, and so does the plan that a meter stores.
 - If the hub's current offer is legible, the meter takes exactly the hub's plan, whatever it held
   before. It can only refuse if the hub planned for a meter with more room.
 - `meter.send` gives each carrier of each symbol of a reading's body just the bits that the meter's
@@ -85,6 +85,7 @@ What gets through:
 Whatever the signal:
 - If a header names a plan, and the hub has none of that name for that meter, `hub.receive` refuses
   the frame before its body is read.
+- A reading by maps is only accepted if it passes a CRC-32 that covers the hub's whole plan.
 - `meter.receive` accepts only the hub's kinds of frame, for its own address and in the fallback
   mode. If it reports a change of maps, the meter has exactly the plan in the offer that it read.
 - A frame that's refused changes nothing at either end.
@@ -92,12 +93,15 @@ Whatever the signal:
 
 ## Where the proofs stop
 - **A stale offer can overload a carrier.** An offer doesn't say which sounding it answers, so a
-  meter takes an old one too, with bits that a later sounding has ruled out. Always send a new
-  `hub.offer(meter)`, and never one that you kept. The hub likewise takes an old sounding as new.
-- **The hub knows a plan only by its 12-bit name,** which one other plan in 4,095 shares. It reads a
-  frame from such a plan by its own. If that garbles the bytes, the CRC-32 refuses them as damaged.
-  But a short reading may never touch a carrier on which the two differ, and is then accepted, with
-  the right bytes.
+  meter takes an old one too, with bits that a later sounding has ruled out. The hub refuses the
+  readings that follow. It also takes an old sounding as new, and then plans by that. So call
+  `hub.offer` and `meter.sound` just before their frames go on the wire, and don't queue or keep them.
+- **A header has only a 12-bit name for its plan,** which one other plan in 4,095 shares. A reading
+  by such a plan is refused as `:damaged` or `:cut_short`, and not as `:unknown_map`.
+- **Room counts only the stored plan.** While a meter reads an offer, it holds its old plan, the
+  offer's bytes and the new plan. A command can take 4 KB, whatever the room.
+- **Noise can stop the fallback mode too.** Each bit goes on eight fixed carriers and slots. If mills
+  and dimmers together drown all eight, frames are lost, even where maps would get through.
 - **Damage is checked for at run time,** by a CRC-16 on each header and a CRC-32 on each frame. About
   one garbled body in four billion would pass.
 - **Slots are counted from a frame's `start`.** It's up to your driver to send it then.
@@ -109,8 +113,9 @@ Whatever the signal:
   good line gets a fast plan.
 - That a meter sends a sounding's known symbols in the slots where the hub expects them.
 - That the most similar maps are merged first. The choice is greedy, so it may not be the best.
-- That the fallback mode survives losing three of a block's eight symbols, or 24 neighboring
-  carriers.
+- That on an otherwise quiet line, the fallback mode survives any one of these: dimmers that spare
+  one slot in eight, mills that spare eight carriers in a row, or anything at all in three of a
+  block's eight symbols. It also survives jamming on 24 neighboring carriers.
 - The details of the wire format that both ends share: the header's layout, the constellations, the
   scrambling pattern and the plans' names.
 - The simulated line. Its noise is Gaussian, and nothing here has been tried on a real wire.
@@ -118,5 +123,6 @@ Whatever the signal:
 ## Speed
 `stet build bench/main.stet -o tmp/bench && tmp/bench` times each end. On one x86-64 core, the
 largest frame, of 4,095 bytes, takes 8 µs to send by maps and 13 µs to read, and it lasts 129 ms on
-the wire. Measuring a line and planning for it takes 0.1 ms. With a margin of 3 dB, none of 40,000
-such frames was lost on the simulated line, and with no margin, 26 were.
+the wire. With a margin of 3 dB, none of 40,000 such frames was lost on the simulated line, and with
+no margin, 26 were. In the fallback mode it takes 0.2 ms to read, and lasts 5 s. Measuring a line and
+planning for it takes 0.1 ms.

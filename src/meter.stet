@@ -42,7 +42,7 @@ pub fn Meter.send(self, reading: [u8], start: Slot = 0) -> Transmission fails To
   frame.by_plan(@address, plan, reading, start)
 }
 
-// Like `send`, but slow and sure, whatever plan the meter has.
+// Like `send`, but in the slow mode that needs no map, whatever plan the meter has.
 pub fn Meter.send_in_fallback(self, reading: [u8], start: Slot = 0) -> Transmission fails TooLong {
   claim fails == (reading.size > 4095)
   claim if succeeds { result.is_new(@address, :reading, start) }
