@@ -85,7 +85,7 @@ What gets through:
 Whatever the signal:
 - If a header names a plan, and the hub has none of that name for that meter, `hub.receive` refuses
   the frame before its body is read.
-- A reading by maps is only accepted if it passes a CRC-32 that covers the hub's whole plan.
+- The CRC-32 of every reading by maps is checked together with the checksum of the hub's own plan.
 - `meter.receive` accepts only the hub's kinds of frame, for its own address and in the fallback
   mode. If it reports a change of maps, the meter has exactly the plan in the offer that it read.
 - A frame that's refused changes nothing at either end.
@@ -117,7 +117,7 @@ Whatever the signal:
   one slot in eight, mills that spare eight carriers in a row, or anything at all in three of a
   block's eight symbols. It also survives jamming on 24 neighboring carriers.
 - The details of the wire format that both ends share: the header's layout, the constellations, the
-  scrambling pattern and the plans' names.
+  scrambling pattern, the plans' names, and that a plan's checksum covers all of it.
 - The simulated line. Its noise is Gaussian, and nothing here has been tried on a real wire.
 
 ## Speed
