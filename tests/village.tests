@@ -1,6 +1,6 @@
 // Both ends on a noisy line, through the package's public names.
 import mainslink {
-  Appliance, Dimmer, Hub, Line, Meter, Mill, Recording, Refusal, Symbol, amplitude, slots,
+  Appliance, Dimmer, Hub, Line, Meter, Mill, Reading, Recording, Refusal, Symbol, amplitude, slots,
 }
 import random
 
@@ -19,7 +19,8 @@ fn negotiate(edit hub: Hub, edit meter: Meter, edit line: Line) {
 // Sends a reading, and returns whether it arrived. It's never allowed to arrive changed.
 fn delivers(edit hub: Hub, meter: Meter, edit line: Line, bytes: [u8]) -> Bool {
   event = hub.receive(line.carry(meter.send(bytes, line.slot))) catch _ { return false }
-  expect event is :reading(reading) and reading.meter == meter.address and reading.bytes == bytes
+  is_in_fallback = meter.plan is none
+  expect event == :reading(Reading { meter: meter.address, bytes, is_in_fallback })
   true
 }
 
@@ -85,61 +86,59 @@ test "when a mill starts, readings are refused until the line is sounded again" 
   expect delivers(edit hub, meter, edit line, some_bytes(500))
 }
 
-// The proof that a meter's plan is safe stops here, since an offer doesn't say which sounding it
-// answers.
-test "a stale offer overloads a carrier, until the hub refuses a reading and offers again" {
+const new_mill = Appliance.mill(Mill { khz: 63, decibels: 45 })
+const mills_carrier = 63 - 31
+
+test "an offer from before the latest sounding is refused, and the current one can be repeated" {
   var hub = Hub(), meter = Meter(7, room: 3), line = Line(600, 1)
   negotiate(edit hub, edit meter, edit line)
   stale = hub.offer(7)
-  line.switch_on(:mill(Mill { khz: 63, decibels: 45 }))
+  line.switch_on(new_mill)
   negotiate(edit hub, edit meter, edit line)
-  carrier = 63 - 31
-  expect (try hub.link(7)).survey.qualities[0][carrier] == -6
-  expect (try meter.plan).map_for(0).bits(carrier) == 0
+  expect (try hub.link(7)).survey.qualities[0][mills_carrier] == -6
 
-  expect meter.receive(line.carry(stale)) == :maps_changed
-  expect (try meter.plan).map_for(0).bits(carrier) == 8
-  expect hub.receive(line.carry(meter.send("1204.5 kWh"))) fails :unknown_map(7)
-
-  expect meter.receive(line.carry(hub.offer(7))) == :maps_changed
-  expect (try meter.plan).map_for(0).bits(carrier) == 0
+  expect meter.receive(line.carry(stale)) fails _
+  expect meter.plan?.encode() == hub.link(7)?.plan?.encode()
+  expect (try meter.plan).map_for(0).bits(mills_carrier) == 0
   expect delivers(edit hub, meter, edit line, "1204.5 kWh")
+
+  for _ in 0..2 {
+    expect meter.receive(line.carry(hub.offer(7))) == :maps_changed
+  }
 }
 
 test "a new offer is stale too, if it arrives while a sounding waits to be sent" {
   var hub = Hub(), meter = Meter(7, room: 3), line = Line(600, 1)
   negotiate(edit hub, edit meter, edit line)
-  line.switch_on(:mill(Mill { khz: 63, decibels: 45 }))
+  line.switch_on(new_mill)
   waiting = meter.sound()
-  expect meter.receive(line.carry(hub.offer(7))) == :maps_changed
-  expect hub.receive(line.carry(waiting)) == :sounded(7)
+  expect meter.receive(line.carry(hub.offer(7))) fails _
+  expect meter.plan is none and delivers(edit hub, meter, edit line, "1204.5 kWh")
 
-  carrier = 63 - 31
-  expect (try hub.link(7)).survey.qualities[0][carrier] == -7
-  expect (try meter.plan).map_for(0).bits(carrier) == 8
-  expect hub.receive(line.carry(meter.send("1204.5 kWh"))) fails :unknown_map(7)
+  expect hub.receive(line.carry(waiting)) == :sounded(7)
+  expect meter.receive(line.carry(hub.offer(7))) == :maps_changed
+  expect (try meter.plan).map_for(0).bits(mills_carrier) == 0
 }
 
-test "an old sounding brings its plan back, and readings are refused until there's a new one" {
+test "the hub takes an old sounding, but the meter refuses the offer that answers it" {
   var hub = Hub(), meter = Meter(7, room: 3), line = Line(600, 1)
   stale = line.carry(meter.sound())
-  line.switch_on(:mill(Mill { khz: 63, decibels: 45 }))
+  line.switch_on(new_mill)
   negotiate(edit hub, edit meter, edit line)
 
   expect hub.receive(stale) == :sounded(7)
-  expect meter.receive(line.carry(hub.offer(7))) == :maps_changed
-  expect (try meter.plan).map_for(0).bits(63 - 31) == 8
-  expect hub.receive(line.carry(meter.send(some_bytes(470)))) fails :damaged(7)
+  expect meter.receive(line.carry(hub.offer(7))) fails _
+  expect (try meter.plan).map_for(0).bits(mills_carrier) == 0
 
   negotiate(edit hub, edit meter, edit line)
-  expect delivers(edit hub, meter, edit line, some_bytes(470))
+  expect meter.plan is not none and delivers(edit hub, meter, edit line, some_bytes(470))
 }
 
 test "a stale offer that shares the name of a slower plan makes long readings look cut short" {
   var hub = Hub(), meter = Meter(7, room: 3), line = Line(600, seed: 4191)
   _ = hub.receive(line.carry(meter.sound()))
   stale = hub.offer(7)
-  line.switch_on(:mill(Mill { khz: 63, decibels: 45 }))
+  line.switch_on(new_mill)
   _ = hub.receive(line.carry(meter.sound()))
   expect meter.receive(line.carry(stale)) == :maps_changed
   expect hub.link(7)?.plan?.name() == meter.plan?.name()
