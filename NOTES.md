@@ -3,12 +3,6 @@
 ## Open questions
 SPEC.md is a brief, so these were decided without the owner.
 
-- **Should a meter refuse a stale offer?** It doesn't, so rule 1 fails at a meter that's given an
-  offer from before its latest sounding, or while that sounding waits to be sent. The cost is a
-  refused reading, until a new offer comes. Refusing one needs a number for each sounding, on the
-  wire and in the meter. Then a lost sounding or a meter's restart would call for a new sounding,
-  where today one offer restores the plan. And the rule would still fail if a sounding were sent
-  twice, or a meter reused its numbers after a power cut.
 - **Must the fallback mode work wherever maps do?** It doesn't where mills and dimmers together drown
   all eight copies of a bit, and offers are then lost too. On one line of 1,400 m with three dimmers
   and five mills, it lost 16 frames of 20 and maps lost none. An error-correcting code would help,
@@ -35,6 +29,10 @@ SPEC.md is a brief, so these were decided without the owner.
 5. Map changes travel in the fallback mode, and a meter takes one whole or not at all.
 6. A reading arrives as it was sent, or is refused.
 7. Whatever was lost or forgotten, the two ends can still talk in the fallback mode.
+8. Any maps that a meter holds came in an offer with the number of its latest sounding, however
+   frames were delayed, repeated or lost.
+9. Whatever went before, one new sounding and the offer that answers it, both legible, leave both
+   ends with the same plan.
 
 ## Other rules that a user would notice
 - A frame carries at most 4,095 bytes, since its header has 12 bits for the size.
@@ -42,10 +40,11 @@ SPEC.md is a brief, so these were decided without the owner.
   mapped frame, and nothing is sent again unless the caller does it.
 - A sounding takes 0.66 s. It only sees the noise of that time, so an appliance that starts later
   calls for another.
-- A meter drops its plan when it sounds the line, and the hub keeps only the plan from the latest
-  whole sounding.
+- A meter drops its plan when it sounds the line, and the hub keeps only the plan from the last
+  whole sounding that it heard, whatever its number.
 - A line whose plan would be no faster than the fallback mode gets no plan.
 - A meter refuses an offer that's too large from its header alone.
+- An offer is only refused as stale if nothing else is wrong with it.
 - The hub answers any meter's sounding, and keeps what it learns until `forget`. It saves nothing
   across a restart.
 - A meter's slots are counted from its own mains, so it may be on any phase.

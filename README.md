@@ -51,32 +51,47 @@ can stand in for `Line`. The caller decides who speaks when, and what to do next
 | The hub refuses a frame as `:unknown_map(meter)` | Send `hub.offer(meter)`, and ask for the reading again. |
 | Readings come in the fallback mode unasked | Send `hub.offer(meter)` if `hub.link(meter)` has a plan, or else ask for a sounding now and then. |
 | The hub keeps refusing frames as `:damaged(meter)` or `:cut_short(meter)` | Send `hub.ask_for_sounding(meter)`. |
-| A meter gets `:sounding_wanted`, or refuses an offer as `:too_many_maps` | Send `meter.sound()`. |
+| A meter gets `:sounding_wanted`, or refuses an offer as `:stale_offer` or `:too_many_maps` | Send `meter.sound()`. |
 | Either end refuses a frame as `:not_for_us` | Nothing. It overheard someone else. |
 
 `hub.send` carries your own bytes to a meter, and `meter.send_in_fallback` sends a reading that
 doesn't depend on any map. Each file in src/ describes its part of the wire format, and NOTES.md has
 the decisions that SPEC.md left open.
 
+### Stale offers
+A meter numbers its soundings from 0 to 65,535, and then starts again at 0. It only takes maps that
+answer the latest sounding that it has made, whether or not that was sent or heard, and refuses any
+others as `:stale_offer`. So a lost sounding or a meter's restart costs a new sounding. An offer with
+no maps means "use the fallback mode", and is never stale.
+
+**Two soundings with one number can't be told apart.** A meter takes the answer to either, even with
+bits that the later one ruled out. To avoid that:
+- Send each sounding only once. To try again, call `meter.sound()` again.
+- Save `meter.next_sounding` after each `meter.sound()`, and before its frame is sent. After a power
+  cut, make the meter with `Meter(7, room: 3, first_sounding: saved)`. The default is 0.
+- Don't keep a sounding or an offer for so long that its number comes round again.
+
 ## What's proved
 A frame is *legible* if each symbol that holds its bits arrives, and noise has moved no point by half
 the distance to its neighbor on either axis. Carriers that hold no bits can take any noise.
 
 From a sounding to the wire:
-- The link that `hub.receive` stores has the room that the meter stated. Each of its qualities comes
-  from that sounding's errors on its own carrier, in its own slot. Other meters' links don't change.
+- The link that `hub.receive` stores has the room and the number that the meter stated. Each of its
+  qualities comes from that sounding's errors on its own carrier, in its own slot. Other meters'
+  links don't change.
 - In every plan that a hub holds, no carrier in any slot has more bits than that quality allows after
   the hub's margin, however the maps were merged.
 - A merged map has, on each carrier, the smaller of its two originals' bits.
 - A hub's plan fits the stated room, and so does the plan that a meter stores.
-- If the hub's current offer is legible, the meter takes exactly the hub's plan, whatever it held
-  before. It can only refuse if the hub planned for a meter with more room.
+- If an offer is legible, the meter takes exactly the plan that the hub put in it, whatever it held
+  before. It can only refuse if the offer is stale, or the hub planned for a meter with more room.
 - `meter.send` gives each carrier of each symbol of a reading's body just the bits that the meter's
   plan has for that slot.
 
 What gets through:
 - A legible reading arrives as it was sent, if it's by the hub's plan or in the fallback mode. So
-  taking one offer mends the link, and the fallback mode works whatever was lost or forgotten.
+  taking the hub's current offer mends the link, and the fallback mode works whatever was lost or
+  forgotten.
 - A meter gets every legible command and request that's for it, and the hub takes every legible
   sounding that isn't cut short.
 - Everything that the hub sends is in the fallback mode.
@@ -87,15 +102,16 @@ Whatever the signal:
   the frame before its body is read.
 - The CRC-32 of every reading by maps is checked together with the checksum of the hub's own plan.
 - `meter.receive` accepts only the hub's kinds of frame, for its own address and in the fallback
-  mode. If it reports a change of maps, the meter has exactly the plan in the offer that it read.
+  mode. If it reports a change of maps, the meter has exactly the plan in the offer that it read,
+  and any maps came with the number of its latest sounding.
 - A frame that's refused changes nothing at either end.
 - Neither end panics or reads forever, unless your own iterator panics or hangs.
 
 ## Where the proofs stop
-- **A stale offer can overload a carrier.** An offer doesn't say which sounding it answers, so a
-  meter takes an old one too, with bits that a later sounding has ruled out. The hub refuses the
-  readings that follow. It also takes an old sounding as new, and then plans by that. So call
-  `hub.offer` and `meter.sound` just before their frames go on the wire, and don't queue or keep them.
+- **An offer is matched to a sounding by its number alone.** If two soundings share one (see above),
+  a stale offer can still overload a carrier.
+- **The hub takes an old sounding as new.** It then refuses the meter's readings by any other plan,
+  and the meter refuses its maps as stale, until there's a new sounding.
 - **A header has only a 12-bit name for its plan,** which one other plan in 4,095 shares. A reading
   by such a plan is refused as `:damaged` or `:cut_short`, and not as `:unknown_map`.
 - **Room counts only the stored plan.** While a meter reads an offer, it holds its old plan, the

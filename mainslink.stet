@@ -43,6 +43,7 @@ pub const max_payload = header.max_payload
 
 // What they measure and agree on.
 pub type Link = link.Link
+pub type SoundingNumber = sounding.SoundingNumber
 pub type Survey = sounding.Survey
 pub type Quality = loading.Quality
 pub type Margin = loading.Margin

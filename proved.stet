@@ -47,14 +47,17 @@ pub fn count_symbols(edit sending: Transmission) -> Int {
   count
 }
 
-// These claims are only about the offer that the hub would make now. A stale one can break them.
-pub fn meter_hears_current_offer(hub: Hub, edit meter: Meter, start: Slot) {
+// `hub` is the hub as it was when it made the offer, however long ago that was.
+pub fn meter_hears_offer(hub: Hub, edit meter: Meter, start: Slot) {
   spec address = old meter.address
   spec offer = hub.offer(address, start)
+  spec is_stale = hub.link(address) is some(link)
+    and link.plan is not none
+    and link.sounding_number != old meter.latest_sounding
 
-  // It's taken, whatever the meter held before, unless the hub has planned for a larger meter.
+  // Unless the hub has planned for a larger meter, it's taken just if it isn't stale.
   claim if offer.is_heard_in(heard()) and (hub.link(address)?.room else 1) <= meter.room {
-    succeeds
+    succeeds == not is_stale
   }
 
   // The meter then has the hub's plan, or neither has one.
@@ -66,7 +69,7 @@ pub fn meter_hears_current_offer(hub: Hub, edit meter: Meter, start: Slot) {
     }
   }
 
-  // So none of its carriers has more bits than the hub's latest measurement and margin allow.
+  // So none of its carriers has more bits than the hub's measurement and margin allow.
   claim if offer.is_heard_in(heard()) and succeeds and meter.plan is some(plan) {
     hub.link(address) is some(link) and every slot in 0..slots {
       is_safe(plan.map_for(slot), link.survey.qualities[slot], hub.margin)

@@ -81,7 +81,7 @@ test "a body isn't accepted after another meter's header" {
 }
 
 test "a sounding's known symbols follow its body, in step with the slots" (start: Slot) {
-  symbols = in_fallback(7, :sounding, [4], start).list()
+  symbols = in_fallback(7, :sounding, [4, 0, 0], start).list()
   expect symbols.size == 16 + sounding.symbol_count
   for index in 16..symbols.size by 37 {
     expect symbols[index] == sounding.symbol_at((start + index) % slots, 0)

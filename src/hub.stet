@@ -8,10 +8,11 @@ import ./frame { Transmission }
 import ./header { Address, Header, header_size }
 import ./link { Link }
 import ./loading { Margin }
+import ./offer { Offer }
 import ./plan { Plan, Room }
 import ./refusal { Refusal, TooLong }
 import ./signal { heard }
-import ./sounding
+import ./sounding { SoundingNumber }
 
 pub type Hub { pub readonly margin: Margin, links: Map<Address, Link> }
   claim every _, link in @links { link.margin == @margin }
@@ -45,12 +46,17 @@ pub fn Hub.forget(edit self, meter: Address) {
 pub fn Hub.offer(self, meter: Address, start: Slot = 0) -> Transmission {
   claim result.is_new(meter, :offer, start) and result.plan is none
   claim if @link(meter) is some(link) and link.plan is some(plan) {
-    plan.is_encoded_by(result.payload())
+    Offer { plan, answers: link.sounding_number }.is_encoded_by(result.payload())
   } else {
     result.payload().is_empty()
   }
 
-  payload = if @link(meter) is some(link) and link.plan is some(plan) { plan.encode() } else { [] }
+  payload = if @link(meter) is some(link) and link.plan is some(plan) {
+    Offer { plan, answers: link.sounding_number }.encode()
+  } else {
+    []
+  }
+
   frame.in_fallback(meter, :offer, payload, start)
 }
 
@@ -123,8 +129,9 @@ pub fn Hub.receive<S: Iterator of Symbol>(edit self, take signal: S) -> HubEvent
     }
   }
 
-  // The link that it stores has this sounding's measurements, and the room that the meter stated.
-  // The header and the room take one mains cycle, so the known symbols begin in the same slot.
+  // The link that it stores has this sounding's measurements, and the room and the number that the
+  // meter stated. Those and the header take one mains cycle, so the known symbols begin in the same
+  // slot.
   claim if succeeds and result is :sounded(meter) {
     last frame.read_header returned header
       and header.kind == :sounding
@@ -133,14 +140,18 @@ pub fn Hub.receive<S: Iterator of Symbol>(edit self, take signal: S) -> HubEvent
       and heard().size >= slots
       and link.survey.is_measured_from(heard()[slots..], header.start)
       and last frame.checked_payload(header, _, _) returned payload
-      and payload == [u8(link.room)]
+      and sounding.states(payload, link.room, link.sounding_number)
   }
 
   // A legible sounding is accepted if it isn't cut short, however noisy its known symbols are.
-  claim every sent: Transmission, room: Room {
-    is_sounding = sent.header.kind == :sounding and sent.payload() == [u8(room)]
+  claim every sent: Transmission, room: Room, number: SoundingNumber {
+    is_sounding = sent.header.kind == :sounding and sounding.states(sent.payload(), room, number)
     if is_sounding and sent.is_heard_in(heard()) and not heard().has(none) {
-      succeeds and result == :sounded(sent.header.meter) and @link(sent.header.meter)?.room == room
+      succeeds
+        and result == :sounded(sent.header.meter)
+        and @link(sent.header.meter) is some(link)
+        and link.room == room
+        and link.sounding_number == number
     }
   }
 
@@ -197,9 +208,9 @@ fn read_sounding<S: Iterator of Symbol>(edit signal: S, header: Header, margin: 
 
   meter = header.meter
   payload = frame.read_in_fallback(edit signal, header)
-  [stated_room] = payload else fail Refusal.malformed(meter)
+  [stated_room, _, _] = payload else fail Refusal.malformed(meter)
   room = Room.of(stated_room) else fail Refusal.malformed(meter)
   survey =
     sounding.measure(edit signal, frame.sounding_start(header)) else fail Refusal.cut_short(meter)
-  Link(survey, margin, room)
+  Link(survey, margin, room, sounding_number: payload.load_le16(1))
 }

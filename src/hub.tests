@@ -49,7 +49,7 @@ test "a sounding that's cut short, or has an impossible room, changes nothing" {
   var hub = Hub(), meter = Meter(7, room: 4)
   symbols = meter.sound().list()
   expect hub.receive(Recording { symbols: symbols[..symbols.size - 1] }) fails :cut_short(7)
-  payloads: List<List<u8>> = [[], [0], [17], [4, 4]]
+  payloads: List<List<u8>> = [[], [4], [4, 4], [0, 0, 0], [17, 0, 0], [4, 0, 0, 0]]
   for payload in payloads {
     expect hub.receive(frame.in_fallback(7, :sounding, payload, 0)) fails :malformed(7)
   }

@@ -5,13 +5,14 @@ must not panic
 import ./band { carriers, slots }
 import ./loading { Margin, is_safe }
 import ./plan { Plan, Room }
-import ./sounding { Survey }
+import ./sounding { SoundingNumber, Survey }
 import ./tone_map { ToneMap }
 
 pub type Link {
   pub readonly survey: Survey,
   pub readonly margin: Margin,
   pub readonly room: Room,
+  pub readonly sounding_number: SoundingNumber,
 
   // This is none if the line is too poor for a plan to beat the fallback mode.
   pub readonly plan: Plan?,
@@ -25,8 +26,14 @@ pub type Link {
     }
   }
 
-pub fn Link.new(survey: Survey, margin: Margin, room: Room) -> Link {
+pub fn Link.new(
+  survey: Survey,
+  margin: Margin,
+  room: Room,
+  sounding_number: SoundingNumber = 0,
+) -> Link {
   claim result.survey == survey and result.margin == margin and result.room == room
+  claim result.sounding_number == sounding_number
 
   var wanted = [ToneMap.of([0; carriers]); slots]
   for slot in 0..slots {
@@ -34,5 +41,11 @@ pub fn Link.new(survey: Survey, margin: Margin, room: Room) -> Link {
   }
 
   plan = Plan.fit(wanted, room)
-  Link { survey, margin, room, plan: if plan.is_worth_using() { plan } else { none } }
+  Link {
+    survey,
+    margin,
+    room,
+    sounding_number,
+    plan: if plan.is_worth_using() { plan } else { none },
+  }
 }

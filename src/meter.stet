@@ -1,4 +1,4 @@
-// A meter's end of the link. All that it stores is one plan.
+// A meter's end of the link. All that it stores is one plan, and the number of its latest sounding.
 
 must not panic
 
@@ -6,13 +6,21 @@ import ./band { Slot, Symbol }
 import ./frame { Transmission }
 import ./header { Address, Header }
 import ./mapped
-import ./plan { Plan, Room, encoded_size }
+import ./offer { Offer, offer_size }
+import ./plan { Plan, Room }
 import ./refusal { Refusal, TooLong }
 import ./signal { heard }
+import ./sounding { SoundingNumber }
 
 pub type Meter {
   pub readonly address: Address,
   pub readonly room: Room,
+
+  // Save this after each `sound` and before its frame is sent, to give to `new` after a power cut.
+  pub readonly next_sounding: SoundingNumber,
+
+  // This is none if the meter hasn't sounded since it was made.
+  pub readonly latest_sounding: SoundingNumber? = none,
 
   // With no plan, readings go in the fallback mode.
   pub readonly plan: Frozen<Plan>? = none,
@@ -22,10 +30,11 @@ pub type Meter {
 
 pub type MeterEvent = command(List<u8>) | maps_changed | sounding_wanted
 
-pub fn Meter.new(address: Address, room: Room) -> Meter {
+pub fn Meter.new(address: Address, room: Room, first_sounding: SoundingNumber = 0) -> Meter {
   claim result.address == address and result.room == room and result.plan is none
+  claim result.next_sounding == first_sounding and result.latest_sounding is none
 
-  Meter { address, room }
+  Meter { address, room, next_sounding: first_sounding }
 }
 
 // Makes a frame that carries a reading, by the meter's plan if it has one. The frame has to go on
@@ -52,24 +61,32 @@ pub fn Meter.send_in_fallback(self, reading: [u8], start: Slot = 0) -> Transmiss
   frame.in_fallback(@address, :reading, reading, start)
 }
 
-// Makes a frame that the hub measures the line by, and that tells it the meter's room.
+// Makes a frame that the hub measures the line by, and that tells it the meter's room. Send it
+// only once, since the answers to two copies can't be told apart. To try again, make another.
 //
 // The meter drops its plan, and uses the fallback mode until the hub's offer comes. So if the offer
 // is lost, the meter isn't left with maps that the new measurement has ruled out, and neither end
 // ever has to hold two plans.
 pub fn Meter.sound(edit self, start: Slot = 0) -> Transmission {
-  claim @plan is none
+  claim @plan is none and @latest_sounding == old @next_sounding
+  claim @next_sounding == (old @next_sounding + 1) % 65_536
   claim result.is_new(@address, :sounding, start)
-  claim result.plan is none and result.payload() == [u8(@room)]
+  claim result.plan is none and sounding.states(result.payload(), @room, old @next_sounding)
 
+  number = @next_sounding
   @plan = none
-  frame.in_fallback(@address, :sounding, [u8(@room)], start)
+  @latest_sounding = number
+  @next_sounding = number +% 1
+
+  [low, high] = number.le_bytes()
+  frame.in_fallback(@address, :sounding, [u8(@room), low, high], start)
 }
 
 // Reads one frame. If it's refused, the rest of its symbols may be left unread.
 pub fn Meter.receive<S: Iterator of Symbol>(edit self, take signal: S) -> MeterEvent
     fails Refusal | S.Failure {
   claim if fails or result is not :maps_changed { identical(self, old self) }
+  claim @latest_sounding == old @latest_sounding and @next_sounding == old @next_sounding
 
   // Whatever the signal, a meter accepts only the hub's frames to it, in the fallback mode.
   claim never uses mapped.receive
@@ -80,13 +97,14 @@ pub fn Meter.receive<S: Iterator of Symbol>(edit self, take signal: S) -> MeterE
       and (result is :maps_changed) == (header.kind == :offer)
   }
 
-  // It takes exactly the plan that it read, and never reads one that's too large for it.
+  // It takes exactly the plan that it read, and only in answer to its latest sounding. It never
+  // reads one that's too large for it.
   claim if succeeds and result is :maps_changed {
     last frame.read_in_fallback returned offer and @holds(offer)
   }
 
   claim before frame.read_in_fallback(_, header) {
-    header.kind != :offer or header.size <= encoded_size(old @room)
+    header.kind != :offer or header.size <= offer_size(old @room)
   }
 
   // If a frame is legible, the meter does as it says.
@@ -125,13 +143,17 @@ pub spec fn Meter.is_addressed_by(self, header: Header) -> Bool {
   header.meter == @address and header.kind is :command | :offer | :sounding_request
 }
 
-pub spec fn Meter.holds(self, offer: [u8]) -> Bool {
-  if @plan is some(plan) { plan.is_encoded_by(offer) } else { offer.is_empty() }
+pub spec fn Meter.holds(self, payload: [u8]) -> Bool {
+  plan = @plan else return payload.is_empty()
+  @latest_sounding is some(answers) and Offer { plan, answers }.is_encoded_by(payload)
 }
 
-pub spec fn Meter.can_hold(self, offer: [u8]) -> Bool {
-  offer.is_empty() or any plan: Plan {
-    plan.is_encoded_by(offer) and plan.maps.size <= @room and plan.is_worth_using()
+pub spec fn Meter.can_hold(self, payload: [u8]) -> Bool {
+  payload.is_empty() or any offer: Offer {
+    offer.is_encoded_by(payload)
+      and offer.answers == @latest_sounding
+      and offer.plan.maps.size <= @room
+      and offer.plan.is_worth_using()
   }
 }
 
@@ -142,22 +164,23 @@ fn Meter.check(self, header: Header) fails Refusal {
   if header.kind.is_from_meter or header.meter != @address { fail :not_for_us }
 
   // This comes before the body is read, so that an offer can't fill the memory on its way in.
-  if header.kind == :offer and header.size > encoded_size(@room) { fail :too_many_maps }
+  if header.kind == :offer and header.size > offer_size(@room) { fail :too_many_maps }
 }
 
-// An empty offer says to use the fallback mode.
-fn Meter.accept_offer(edit self, offer: [u8]) fails Refusal {
-  proved require offer.size <= encoded_size(@room)
+// An empty offer says to use the fallback mode, which is safe whatever the line is like.
+fn Meter.accept_offer(edit self, payload: [u8]) fails Refusal {
+  proved require payload.size <= offer_size(@room)
 
-  claim succeeds == @can_hold(offer)
-  claim if succeeds { @holds(offer) }
+  claim succeeds == @can_hold(payload)
+  claim if succeeds { @holds(payload) }
 
-  if offer.is_empty() {
+  if payload.is_empty() {
     @plan = none
     return
   }
 
-  plan = Plan.decode(offer) else fail :malformed(@address)
-  if not plan.is_worth_using() { fail :malformed(@address) }
-  @plan = Frozen.of(plan)
+  offer = Offer.decode(payload) else fail :malformed(@address)
+  if not offer.plan.is_worth_using() { fail :malformed(@address) }
+  if offer.answers != @latest_sounding { fail :stale_offer }
+  @plan = Frozen.of(offer.plan)
 }

@@ -15,11 +15,15 @@ fn plan_with(count: Room) -> Plan {
   Plan.fit(maps, slots)
 }
 
+// This answers a new meter's first sounding.
+fn payload_for(plan: Plan) -> List<u8> { Offer { plan, answers: 0 }.encode() }
+
 fn offer(payload: [u8]) -> Transmission { frame.in_fallback(7, :offer, payload, 0) }
 
 fn meter_with_plan() -> Meter {
   var meter = Meter(7, room: 2)
-  expect meter.receive(offer(plan_with(1).encode())) == :maps_changed
+  _ = meter.sound()
+  expect meter.receive(offer(payload_for(plan_with(1)))) == :maps_changed
   meter
 }
 
@@ -32,11 +36,12 @@ test "a meter uses the fallback mode until it's offered a plan" {
 test "a meter takes as many maps as it has room for, and no more" {
   (room, count) = (each(1, 4, 16), each(1, 4, 5, 16))
   var meter = Meter(7, room)
+  _ = meter.sound()
   if count <= room {
-    expect meter.receive(offer(plan_with(count).encode())) == :maps_changed
+    expect meter.receive(offer(payload_for(plan_with(count)))) == :maps_changed
     expect meter.plan?.maps == plan_with(count).maps
   } else {
-    expect meter.receive(offer(plan_with(count).encode())) fails :too_many_maps
+    expect meter.receive(offer(payload_for(plan_with(count)))) fails :too_many_maps
     expect meter.plan is none
   }
 }
@@ -49,7 +54,7 @@ test "sounding, or an empty offer, puts a meter back in the fallback mode" {
 }
 
 test "an offer that's cut short or damaged leaves the old plan whole" {
-  var meter = meter_with_plan(), symbols = offer(plan_with(2).encode()).list()
+  var meter = meter_with_plan(), symbols = offer(payload_for(plan_with(2))).list()
   expect meter.receive(Recording { symbols: symbols[..symbols.size - 1] }) fails :cut_short(7)
   for index in 64..72 { symbols[index] = symbols[index - 32] }
   symbols[64..72].reverse()
@@ -59,7 +64,7 @@ test "an offer that's cut short or damaged leaves the old plan whole" {
 
 test "an offer that isn't a usable plan is refused" {
   var meter = meter_with_plan()
-  no_bits = Plan.fit([ToneMap.of([0; carriers]); slots], 1).encode()
+  no_bits = payload_for(Plan.fit([ToneMap.of([0; carriers]); slots], 1))
   expect meter.receive(offer(no_bits)) fails :malformed(7)
   expect meter.receive(offer("not a plan")) fails :malformed(7)
   expect meter.plan?.maps == plan_with(1).maps
@@ -67,11 +72,11 @@ test "an offer that isn't a usable plan is refused" {
 
 test "an offer that's spread by a plan is refused, even by the meter's own" {
   var meter = meter_with_plan()
-  spread = frame.by_plan(7, Frozen.of(plan_with(1)), plan_with(2).encode(), 0).list()
+  spread = frame.by_plan(7, Frozen.of(plan_with(1)), payload_for(plan_with(2)), 0).list()
   expect meter.receive(Recording { symbols: spread }) fails :not_for_us
 
   // Nor does it help to put an offer's header in front.
-  spliced = offer(plan_with(2).encode()).list()[..8] + spread[8..]
+  spliced = offer(payload_for(plan_with(2))).list()[..8] + spread[8..]
   expect meter.receive(Recording { symbols: spliced }) fails :cut_short(7)
   expect meter.plan?.maps == plan_with(1).maps
 }

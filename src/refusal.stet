@@ -9,6 +9,7 @@ pub type Refusal =
   | malformed(Address)
   | unknown_map(Address)
   | too_many_maps
+  | stale_offer
 
 Refusal is Shown {
   fn text(self) -> Text {
@@ -20,6 +21,7 @@ Refusal is Shown {
       :malformed(meter) => "a frame from or for meter {meter} arrived whole, but makes no sense"
       :unknown_map(meter) => "a frame from meter {meter} names maps that the hub doesn't have"
       :too_many_maps => "the offer has more maps than this meter has room for"
+      :stale_offer => "the offer doesn't answer this meter's latest sounding"
     }
   }
 }

@@ -6,6 +6,7 @@ must not panic
 import ./band { Carrier, Slot, Symbol, amplitude, carriers, silence, slots }
 import ./constellation
 import ./loading { Quality }
+import ./plan { Room }
 import ./scrambler
 import ./signal { heard, listen }
 
@@ -13,6 +14,14 @@ import ./signal { heard, listen }
 const cycles = 32
 
 pub const symbol_count = cycles * slots
+
+// A meter numbers its soundings, so that an offer can say which one it answers.
+pub type SoundingNumber = u16
+
+// A sounding's payload is a byte for the meter's room, and then the little-endian number.
+pub spec fn states(payload: [u8], room: Room, number: SoundingNumber) -> Bool {
+  payload.size == 3 and payload[0] == room and payload.load_le16(1) == number
+}
 
 // The quality of each carrier in each slot.
 pub data Survey { qualities: [[Quality; carriers]; slots] }

@@ -56,7 +56,7 @@ fn Village.take_step(edit self, step: Step) {
       @last_heard = none
     }
     :restart_meter => {
-      @meter = Meter(7, @meter.room)
+      @meter = Meter(7, @meter.room, first_sounding: @meter.next_sounding)
       @last_made = none
     }
   }
@@ -68,7 +68,7 @@ fn Village.deliver(edit self, offer: KeptOffer) {
     expect (@meter.plan is none) == (offer.answers is none)
   } else {
     before = @meter.plan?.encode()
-    expect @meter.receive(offer.frame) fails _
+    expect @meter.receive(offer.frame) fails :stale_offer
     expect @meter.plan?.encode() == before
   }
 }

@@ -94,7 +94,7 @@ fn Village.check_reading(edit self, which: Which, start: Slot, fate: Fate) {
     and reading.bytes == sent.bytes
 }
 
-test "readings are right or refused, and one offer mends the link" (steps: [Step; 12], room: Room) {
+test "readings are right or refused, and the link can be mended" (steps: [Step; 12], room: Room) {
   var village = Village { hub: Hub(), meters: [Meter(7, room), Meter(8, room: 2)] }
   for step in steps {
     village.take_step(step)
@@ -105,15 +105,30 @@ test "readings are right or refused, and one offer mends the link" (steps: [Step
     }
   }
 
+  // One offer is enough, unless it's stale.
   for which in 0..2 {
-    village.take_step(:offer(which, :arrives))
+    offer = village.hub.offer(village.meters[which].address)
+    _ = village.meters[which].receive(offer) catch :stale_offer {
+      village.take_step(:negotiate(which, 0))
+    }
+
     expect village.hub.receive(village.meters[which].send("mended")) is :reading(_)
   }
 }
 
-test "an old offer that's repeated leads to refusals, and not to wrong readings" {
+test "an old offer that's repeated leaves the link working" {
   var village = Village { hub: Hub(), meters: [Meter(7, room: 4), Meter(8, room: 2)] }
   for step in [Step.negotiate(0, 1), :negotiate(0, 2), :repeat_old_offer(0)] {
+    village.take_step(step)
+  }
+
+  expect village.hub.receive(village.meters[0].send("12.5")) is :reading(reading)
+    and not reading.is_in_fallback
+}
+
+test "an old offer whose number was reused leads to refusals, and not to wrong readings" {
+  var village = Village { hub: Hub(), meters: [Meter(7, room: 4), Meter(8, room: 2)] }
+  for step in [Step.negotiate(0, 1), :restart_meter(0), :negotiate(0, 2), :repeat_old_offer(0)] {
     village.take_step(step)
   }
 

@@ -97,7 +97,7 @@ test "an offer from before the latest sounding is refused, and the current one c
   negotiate(edit hub, edit meter, edit line)
   expect (try hub.link(7)).survey.qualities[0][mills_carrier] == -6
 
-  expect meter.receive(line.carry(stale)) fails _
+  expect meter.receive(line.carry(stale)) fails :stale_offer
   expect meter.plan?.encode() == hub.link(7)?.plan?.encode()
   expect (try meter.plan).map_for(0).bits(mills_carrier) == 0
   expect delivers(edit hub, meter, edit line, "1204.5 kWh")
@@ -112,7 +112,7 @@ test "a new offer is stale too, if it arrives while a sounding waits to be sent"
   negotiate(edit hub, edit meter, edit line)
   line.switch_on(new_mill)
   waiting = meter.sound()
-  expect meter.receive(line.carry(hub.offer(7))) fails _
+  expect meter.receive(line.carry(hub.offer(7))) fails :stale_offer
   expect meter.plan is none and delivers(edit hub, meter, edit line, "1204.5 kWh")
 
   expect hub.receive(line.carry(waiting)) == :sounded(7)
@@ -127,7 +127,7 @@ test "the hub takes an old sounding, but the meter refuses the offer that answer
   negotiate(edit hub, edit meter, edit line)
 
   expect hub.receive(stale) == :sounded(7)
-  expect meter.receive(line.carry(hub.offer(7))) fails _
+  expect meter.receive(line.carry(hub.offer(7))) fails :stale_offer
   expect (try meter.plan).map_for(0).bits(mills_carrier) == 0
 
   negotiate(edit hub, edit meter, edit line)
@@ -136,10 +136,11 @@ test "the hub takes an old sounding, but the meter refuses the offer that answer
 
 test "a stale offer that shares the name of a slower plan makes long readings look cut short" {
   var hub = Hub(), meter = Meter(7, room: 3), line = Line(600, seed: 4191)
-  _ = hub.receive(line.carry(meter.sound()))
+  sent_twice = meter.sound()
+  _ = hub.receive(line.carry(sent_twice))
   stale = hub.offer(7)
   line.switch_on(new_mill)
-  _ = hub.receive(line.carry(meter.sound()))
+  _ = hub.receive(line.carry(sent_twice))
   expect meter.receive(line.carry(stale)) == :maps_changed
   expect hub.link(7)?.plan?.name() == meter.plan?.name()
   expect hub.receive(line.carry(meter.send(some_bytes(470)))) fails :cut_short(7)
