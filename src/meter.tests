@@ -70,6 +70,24 @@ test "an offer that isn't a usable plan is refused" {
   expect meter.plan?.maps == plan_with(1).maps
 }
 
+test "a stale offer that has another fault is refused for that" {
+  var meter = Meter(7, room: 2), other = Meter(8, room: 2)
+  var symbols = offer(payload_for(plan_with(2))).list()
+  expect meter.receive(Recording { symbols }) fails :stale_offer
+  expect other.receive(Recording { symbols }) fails :not_for_us
+  expect meter.receive(offer(payload_for(plan_with(3)))) fails :too_many_maps
+  expect meter.receive(Recording { symbols: symbols[..symbols.size - 1] }) fails :cut_short(7)
+  symbols[64..72].reverse()
+  expect meter.receive(Recording { symbols }) fails :damaged(7)
+}
+
+test "a sounding's payload, worked by hand" {
+  var meter = Meter(7, room: 3, first_sounding: 0x1234)
+  var sent = meter.sound()
+  header = frame.read_header(edit sent)
+  expect frame.read_in_fallback(edit sent, header) == [3, 0x34, 0x12]
+}
+
 test "an offer that's spread by a plan is refused, even by the meter's own" {
   var meter = meter_with_plan()
   spread = frame.by_plan(7, Frozen.of(plan_with(1)), payload_for(plan_with(2)), 0).list()

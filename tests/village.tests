@@ -134,6 +134,73 @@ test "the hub takes an old sounding, but the meter refuses the offer that answer
   expect meter.plan is not none and delivers(edit hub, meter, edit line, some_bytes(470))
 }
 
+test "a meter that keeps its next number across a power cut refuses an offer from before it" {
+  var hub = Hub(), meter = Meter(7, room: 3), line = Line(600, 1)
+  negotiate(edit hub, edit meter, edit line)
+  stale = hub.offer(7)
+  expect meter.next_sounding == 1
+
+  meter = Meter(7, room: 3, first_sounding: 1)
+  expect meter.receive(line.carry(stale)) fails :stale_offer
+  negotiate(edit hub, edit meter, edit line)
+  expect meter.receive(line.carry(stale)) fails :stale_offer
+  expect meter.plan is not none
+}
+
+test "a meter that hasn't sounded takes no maps, even with the number that it will use first" {
+  var hub = Hub(), meter = Meter(7, room: 3), line = Line(600, 1)
+  negotiate(edit hub, edit meter, edit line)
+  meter = Meter(7, room: 3)
+  expect meter.receive(line.carry(hub.offer(7))) fails :stale_offer
+}
+
+test "sounding numbers go from 65,535 to 0" {
+  var hub = Hub(), meter = Meter(7, room: 3, first_sounding: 65_535), line = Line(600, 1)
+  negotiate(edit hub, edit meter, edit line)
+  stale = hub.offer(7)
+  expect meter.next_sounding == 0
+
+  negotiate(edit hub, edit meter, edit line)
+  expect meter.receive(line.carry(stale)) fails :stale_offer
+  expect meter.plan is not none
+}
+
+test "a sounding's number takes no time on the wire" {
+  (room, offer_symbols) = each((1, 64), (3, 128), (16, 544))
+  var hub = Hub(), meter = Meter(7, room, first_sounding: 65_535), line = Line(600, 1)
+  expect hub.offer(7).count() == 16
+  negotiate(edit hub, edit meter, edit line)
+  expect meter.plan?.maps.size == room and hub.offer(7).count() == offer_symbols
+  expect meter.sound().count() == 528
+}
+
+test "an offer with no maps is never stale" {
+  var hub = Hub(), meter = Meter(7, room: 3), line = Line(600, 1)
+  has_sounded = each(true, false)
+  if has_sounded { negotiate(edit hub, edit meter, edit line) }
+  hub = Hub()
+  expect meter.receive(line.carry(hub.offer(7))) == :maps_changed
+  expect meter.plan is none and delivers(edit hub, meter, edit line, "1204.5 kWh")
+}
+
+// The proof that a meter's plan is safe stops here, since the two copies have one number.
+test "if a sounding is sent twice, a stale offer overloads a carrier until the hub offers again" {
+  var hub = Hub(), meter = Meter(7, room: 3), line = Line(600, 1)
+  sent_twice = meter.sound()
+  expect hub.receive(line.carry(sent_twice)) == :sounded(7)
+  stale = hub.offer(7)
+  line.switch_on(new_mill)
+  expect hub.receive(line.carry(sent_twice)) == :sounded(7)
+
+  expect meter.receive(line.carry(stale)) == :maps_changed
+  expect (try meter.plan).map_for(0).bits(mills_carrier) == 8
+  expect hub.receive(line.carry(meter.send("1204.5 kWh"))) fails :unknown_map(7)
+
+  expect meter.receive(line.carry(hub.offer(7))) == :maps_changed
+  expect (try meter.plan).map_for(0).bits(mills_carrier) == 0
+  expect delivers(edit hub, meter, edit line, "1204.5 kWh")
+}
+
 test "a stale offer that shares the name of a slower plan makes long readings look cut short" {
   var hub = Hub(), meter = Meter(7, room: 3), line = Line(600, seed: 4191)
   sent_twice = meter.sound()
