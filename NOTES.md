@@ -1,24 +1,9 @@
 # Notes
 
 ## Open questions
-SPEC.md is a brief, so these were decided without the owner.
-
-- **Must the fallback mode work wherever maps do?** It doesn't where mills and dimmers together drown
-  all eight copies of a bit, and offers are then lost too. On one line of 1,400 m with three dimmers
-  and five mills, it lost 16 frames of 20 and maps lost none. An error-correcting code would help,
-  and would change the wire format.
-- **Should a meter limit the size of a command?** It doesn't, so one with room for a single map of 32
-  bytes still sets aside 4 KB for the longest. Each meter would have to state a second limit.
-- **Where does the package stop?** It works on one point for each carrier of each symbol. The
-  modem chip below it does the FFT, finds the start of a frame and the mains' zero crossing, and
-  corrects each carrier's gain and phase.
-- **Do both directions need maps?** Only readings, from a meter to the hub, use them. What the hub
-  sends is short, and always travels in the fallback mode, so a meter stores one set of maps and
-  never has to measure anything.
-- **How tiny is a meter's memory?** Each meter says how many maps it has room for, from 1 to 16.
-- **How large is the safety margin?** The hub chooses, and it's 3 dB by default.
-- **Should frames be signed?** They aren't. Checksums catch noise, but anyone on the wire could
-  forge a reading or a map.
+- **Should a meter refuse a request for a sounding that announces a body?** It doesn't, since the
+  limit on commands doesn't apply to requests. The hub's requests are empty, but a forged one can
+  still make any meter set aside 4 KB. Refusing it from its header would lose none of the hub's.
 
 ## Rules that must always hold
 1. No carrier is given more bits than its measured quality allows after the safety margin, in any
@@ -33,8 +18,15 @@ SPEC.md is a brief, so these were decided without the owner.
    frames were delayed, repeated or lost.
 9. Whatever went before, one new sounding and the offer that answers it, both legible, leave both
    ends with the same plan.
+10. A meter never reads the body of a command that's over its limit.
 
 ## Other rules that a user would notice
+- The package works on one point for each carrier of each symbol. The modem chip below it does the
+  FFT, finds the start of a frame and the mains' zero crossing, and corrects each carrier's gain and
+  phase.
+- Each meter says how many maps it has room for, from 1 to 16. Only its readings use them.
+- The hub chooses the safety margin, which is 3 dB by default.
+- Frames aren't signed. Checksums catch noise, but anyone on the wire could forge a reading or a map.
 - A frame carries at most 4,095 bytes, since its header has 12 bits for the size.
 - A carrier holds from 0 to 10 bits. There's no error-correcting code, so one wrong point loses a
   mapped frame, and nothing is sent again unless the caller does it.
