@@ -71,6 +71,12 @@ bits that the later one ruled out. To avoid that:
   cut, make the meter with `Meter(7, room: 3, first_sounding: saved)`. The default is 0.
 - Don't keep a sounding or an offer for so long that its number comes round again.
 
+### Long commands
+A meter sets aside memory for the whole of a command, so give a small one a limit, as in
+`Meter(7, room: 1, max_command: 16)`. That's from 0 to 4,095 bytes, and 4,095 by default. The meter
+refuses a longer command as `:command_too_long`. The limit doesn't apply to offers, requests for a
+sounding or readings, and the hub isn't told of it.
+
 ## What's proved
 A frame is *legible* if each symbol that holds its bits arrives, and noise has moved no point by half
 the distance to its neighbor on either axis. Carriers that hold no bits can take any noise.
@@ -92,8 +98,8 @@ What gets through:
 - A legible reading arrives as it was sent, if it's by the hub's plan or in the fallback mode. So
   taking the hub's current offer mends the link, and the fallback mode works whatever was lost or
   forgotten.
-- A meter gets every legible command and request that's for it, and the hub takes every legible
-  sounding that isn't cut short.
+- A meter gets every legible request that's for it, and every such command that's within its limit.
+  The hub takes every legible sounding that isn't cut short, whatever its number.
 - Everything that the hub sends is in the fallback mode.
 - Every frame ends, within 28 symbols more than its payload has bytes. A sounding has 512 more.
 
@@ -104,6 +110,9 @@ Whatever the signal:
 - `meter.receive` accepts only the hub's kinds of frame, for its own address and in the fallback
   mode. If it reports a change of maps, the meter has exactly the plan in the offer that it read,
   and any maps came with the number of its latest sounding.
+- If a header announces a command for a meter that's over its limit, the meter refuses it as
+  `:command_too_long`. It reads no more symbols, and doesn't call the function that sets memory aside
+  for a body.
 - A frame that's refused changes nothing at either end.
 - Neither end panics or reads forever, unless your own iterator panics or hangs.
 
@@ -115,7 +124,8 @@ Whatever the signal:
 - **A header has only a 12-bit name for its plan,** which one other plan in 4,095 shares. A reading
   by such a plan is refused as `:damaged` or `:cut_short`, and not as `:unknown_map`.
 - **Room counts only the stored plan.** While a meter reads an offer, it holds its old plan, the
-  offer's bytes and the new plan. A command can take 4 KB, whatever the room.
+  offer's bytes and the new plan. A command can take as much as the meter's limit, and a forged
+  request for a sounding can take 4 KB.
 - **Noise can stop the fallback mode too.** Each bit goes on eight fixed carriers and slots. If mills
   and dimmers together drown all eight, frames are lost, even where maps would get through.
 - **Damage is checked for at run time,** by a CRC-16 on each header and a CRC-32 on each frame. About

@@ -4,7 +4,7 @@ must not panic
 
 import ./band { Slot, Symbol }
 import ./frame { Transmission }
-import ./header { Address, Header }
+import ./header { Address, Header, PayloadSize, header_size, max_payload }
 import ./mapped
 import ./offer { Offer, offer_size }
 import ./plan { Plan, Room }
@@ -16,6 +16,9 @@ pub type Meter {
   pub readonly address: Address,
   pub readonly room: Room,
 
+  // The longest command that the meter will take, in bytes.
+  pub readonly max_command: PayloadSize,
+
   // Save this after each `sound` and before its frame is sent, to give to `new` after a power cut.
   pub readonly next_sounding: SoundingNumber,
 
@@ -26,15 +29,23 @@ pub type Meter {
   pub readonly plan: Frozen<Plan>? = none,
 }
   claim if @plan is some(plan) { plan.maps.size <= @room and plan.is_worth_using() }
-  claim every method { @address == old @address and @room == old @room }
+  claim every method {
+    @address == old @address and @room == old @room and @max_command == old @max_command
+  }
 
 pub type MeterEvent = command(List<u8>) | maps_changed | sounding_wanted
 
-pub fn Meter.new(address: Address, room: Room, first_sounding: SoundingNumber = 0) -> Meter {
+pub fn Meter.new(
+  address: Address,
+  room: Room,
+  first_sounding: SoundingNumber = 0,
+  max_command: PayloadSize = max_payload,
+) -> Meter {
   claim result.address == address and result.room == room and result.plan is none
   claim result.next_sounding == first_sounding and result.latest_sounding is none
+  claim result.max_command == max_command
 
-  Meter { address, room, next_sounding: first_sounding }
+  Meter { address, room, max_command, next_sounding: first_sounding }
 }
 
 // Makes a frame that carries a reading, by the meter's plan if it has one. The frame has to go on
@@ -107,11 +118,26 @@ pub fn Meter.receive<S: Iterator of Symbol>(edit self, take signal: S) -> MeterE
     header.kind != :offer or header.size <= offer_size(old @room)
   }
 
+  // A command that's over the limit is refused from its header, and no memory is set aside for it.
+  claim every frame.read_header returned header {
+    if (old self).is_over_limit(header) {
+      fails Refusal.command_too_long and heard().size == header_size
+    }
+  }
+
+  claim before frame.read_in_fallback(_, header) {
+    header.kind != :command or header.size <= old @max_command
+  }
+
+  claim if succeeds and result is :command(command) { command.size <= @max_command }
+
   // If a frame is legible, the meter does as it says.
   claim every sent: Transmission {
     if sent.is_heard_in(heard()) {
       if not @is_addressed_by(sent.header) {
         fails Refusal.not_for_us
+      } else if @is_over_limit(sent.header) {
+        fails Refusal.command_too_long
       } else if sent.header.kind == :command {
         succeeds and result is :command(command) and command == sent.payload()
       } else if sent.header.kind == :sounding_request {
@@ -143,6 +169,10 @@ pub spec fn Meter.is_addressed_by(self, header: Header) -> Bool {
   header.meter == @address and header.kind is :command | :offer | :sounding_request
 }
 
+pub spec fn Meter.is_over_limit(self, header: Header) -> Bool {
+  header.meter == @address and header.kind == :command and header.size > @max_command
+}
+
 pub spec fn Meter.holds(self, payload: [u8]) -> Bool {
   plan = @plan else return payload.is_empty()
   @latest_sounding is some(answers) and Offer { plan, answers }.is_encoded_by(payload)
@@ -163,8 +193,9 @@ fn Meter.check(self, header: Header) fails Refusal {
 
   if header.kind.is_from_meter or header.meter != @address { fail :not_for_us }
 
-  // This comes before the body is read, so that an offer can't fill the memory on its way in.
+  // These come before the body is read, so that it can't fill the memory on its way in.
   if header.kind == :offer and header.size > offer_size(@room) { fail :too_many_maps }
+  if header.kind == :command and header.size > @max_command { fail :command_too_long }
 }
 
 // An empty offer says to use the fallback mode, which is safe whatever the line is like.

@@ -10,6 +10,7 @@ pub type Refusal =
   | unknown_map(Address)
   | too_many_maps
   | stale_offer
+  | command_too_long
 
 Refusal is Shown {
   fn text(self) -> Text {
@@ -22,6 +23,7 @@ Refusal is Shown {
       :unknown_map(meter) => "a frame from meter {meter} names maps that the hub doesn't have"
       :too_many_maps => "the offer has more maps than this meter has room for"
       :stale_offer => "the offer doesn't answer this meter's latest sounding"
+      :command_too_long => "the command is longer than this meter's limit"
     }
   }
 }

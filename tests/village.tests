@@ -314,3 +314,30 @@ test "a smaller meter in another's place refuses its plan from the header, until
   negotiate(edit hub, edit smaller, edit line)
   expect smaller.plan?.maps.size == 2
 }
+
+test "a command that's over a meter's limit is refused from its header" {
+  hub = Hub()
+  var meter = Meter(7, room: 3, max_command: 16), line = Line(600, 1)
+  expect meter.receive(line.carry(hub.send(7, some_bytes(16)))) == :command(some_bytes(16))
+
+  too_long = line.carry(hub.send(7, some_bytes(17)))
+  expect meter.receive(too_long) fails :command_too_long
+  expect meter.receive(Recording { symbols: too_long.symbols[..8] }) fails :command_too_long
+  expect meter.receive(Driver { heard: too_long, symbols_left: 8 }) fails Refusal.command_too_long
+  expect meter.receive(line.carry(hub.send(8, some_bytes(4095)))) fails :not_for_us
+}
+
+test "a meter that was given no limit takes the longest command" {
+  var meter = Meter(7, room: 3), line = Line(600, 1)
+  expect meter.receive(line.carry(Hub().send(7, some_bytes(4095)))) == :command(some_bytes(4095))
+}
+
+test "a limit of 0 only stops commands that aren't empty" {
+  var hub = Hub(), meter = Meter(7, room: 3, max_command: 0), line = Line(600, 1)
+  expect meter.receive(line.carry(hub.send(7, []))) == :command([])
+  expect meter.receive(line.carry(hub.send(7, [1]))) fails :command_too_long
+
+  expect meter.receive(line.carry(hub.ask_for_sounding(7))) == :sounding_wanted
+  negotiate(edit hub, edit meter, edit line)
+  expect meter.plan is not none and delivers(edit hub, meter, edit line, some_bytes(470))
+}
