@@ -91,6 +91,10 @@ From a sounding to the wire:
 - A hub's plan fits the stated room, and so does the plan that a meter stores.
 - If an offer is legible, the meter takes exactly the plan that the hub put in it, whatever it held
   before. It can only refuse if the offer is stale, or the hub planned for a meter with more room.
+- Any maps that a meter holds came in an offer with the number of its latest sounding, however frames
+  were delayed, repeated or lost.
+- Whatever went before, one new sounding and the offer that answers it, both whole and legible, leave
+  both ends with the same plan, or both with none.
 - `meter.send` gives each carrier of each symbol of a reading's body just the bits that the meter's
   plan has for that slot.
 
@@ -144,6 +148,7 @@ Whatever the signal:
   block's eight symbols. It also survives jamming on 24 neighboring carriers.
 - The details of the wire format that both ends share: the header's layout, the constellations, the
   scrambling pattern, the plans' names, and that a plan's checksum covers all of it.
+- That a sounding's number doesn't make an offer any longer on the wire.
 - The simulated line. Its noise is Gaussian, and nothing here has been tried on a real wire.
 
 ## Speed

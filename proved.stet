@@ -1,6 +1,6 @@
 // This file is only here for its proofs, and the package's users can't import it.
 
-import ./mainslink { Hub, HubEvent, Meter, MeterEvent, Slot, Symbol, Transmission, slots }
+import ./mainslink { Hub, HubEvent, Meter, MeterEvent, Refusal, Slot, Symbol, Transmission, slots }
 import ./src/frame { most_symbols }
 import ./src/loading { is_safe }
 import ./src/signal { heard }
@@ -47,6 +47,14 @@ pub fn count_symbols(edit sending: Transmission) -> Int {
   count
 }
 
+spec fn have_same_plan(hub: Hub, meter: Meter) -> Bool {
+  if meter.plan is some(plan) {
+    hub.link(meter.address) is some(link) and link.plan is some(offered) and offered == plan
+  } else {
+    hub.link(meter.address)?.plan is none
+  }
+}
+
 // `hub` is the hub as it was when it made the offer, however long ago that was.
 pub fn meter_hears_offer(hub: Hub, edit meter: Meter, start: Slot) {
   spec address = old meter.address
@@ -57,17 +65,11 @@ pub fn meter_hears_offer(hub: Hub, edit meter: Meter, start: Slot) {
 
   // Unless the hub has planned for a larger meter, it's taken just if it isn't stale.
   claim if offer.is_heard_in(heard()) and (hub.link(address)?.room else 1) <= meter.room {
-    succeeds == not is_stale
+    if is_stale { fails Refusal.stale_offer } else { succeeds }
   }
 
   // The meter then has the hub's plan, or neither has one.
-  claim if offer.is_heard_in(heard()) and succeeds {
-    if meter.plan is some(plan) {
-      hub.link(address) is some(link) and link.plan is some(offered) and offered == plan
-    } else {
-      hub.link(address)?.plan is none
-    }
-  }
+  claim if offer.is_heard_in(heard()) and succeeds { have_same_plan(hub, meter) }
 
   // So none of its carriers has more bits than the hub's measurement and margin allow.
   claim if offer.is_heard_in(heard()) and succeeds and meter.plan is some(plan) {
@@ -84,6 +86,24 @@ pub fn meter_hears_offer(hub: Hub, edit meter: Meter, start: Slot) {
   }
 
   _ = meter.receive(Driver {})
+}
+
+const sounding_length = 528
+
+// Whatever either end held before, a new sounding and its answer leave both with the same plan.
+pub fn negotiate(edit hub: Hub, edit meter: Meter, sounding_start: Slot, offer_start: Slot) {
+  claim last Meter.sound returned sounding and {
+    // The hub hears the first symbols, and the meter hears the rest if it's sent an offer.
+    by_hub = if meter_hears_offer called { heard().first_items(sounding_length) } else { heard() }
+    by_meter = heard()[by_hub.size..]
+    offer = hub.offer(meter.address, offer_start)
+    if sounding.is_heard_in(by_hub) and not by_hub.has(none) and offer.is_heard_in(by_meter) {
+      succeeds and have_same_plan(hub, meter)
+    }
+  }
+
+  _ = meter.sound(sounding_start)
+  if hub.receive(Driver {}) is :sounded(_) { meter_hears_offer(hub, edit meter, offer_start) }
 }
 
 // Whatever either end has lost or forgotten, the hub can read what's sent in the fallback mode.

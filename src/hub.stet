@@ -137,7 +137,7 @@ pub fn Hub.receive<S: Iterator of Symbol>(edit self, take signal: S) -> HubEvent
       and header.kind == :sounding
       and header.meter == meter
       and @link(meter) is some(link)
-      and heard().size >= slots
+      and heard().size == slots + sounding.symbol_count
       and link.survey.is_measured_from(heard()[slots..], header.start)
       and last frame.checked_payload(header, _, _) returned payload
       and sounding.states(payload, link.room, link.sounding_number)

@@ -33,6 +33,11 @@ pub type Meter {
     @address == old @address and @room == old @room and @max_command == old @max_command
   }
 
+  // Maps only come in by `receive`, and never outlast the sounding that they answer.
+  claim every pub method except [receive] {
+    @plan is none or (identical(@plan, old @plan) and @latest_sounding == old @latest_sounding)
+  }
+
 pub type MeterEvent = command(List<u8>) | maps_changed | sounding_wanted
 
 pub fn Meter.new(
@@ -144,6 +149,8 @@ pub fn Meter.receive<S: Iterator of Symbol>(edit self, take signal: S) -> MeterE
         succeeds and result is :sounding_wanted
       } else if @can_hold(sent.payload()) {
         succeeds and result is :maps_changed and @holds(sent.payload())
+      } else if @is_stale(sent.payload()) {
+        fails Refusal.stale_offer
       } else {
         fails
       }
@@ -180,11 +187,18 @@ pub spec fn Meter.holds(self, payload: [u8]) -> Bool {
 
 pub spec fn Meter.can_hold(self, payload: [u8]) -> Bool {
   payload.is_empty() or any offer: Offer {
-    offer.is_encoded_by(payload)
-      and offer.answers == @latest_sounding
-      and offer.plan.maps.size <= @room
-      and offer.plan.is_worth_using()
+    offer.is_encoded_by(payload) and @can_use(offer.plan) and offer.answers == @latest_sounding
   }
+}
+
+pub spec fn Meter.is_stale(self, payload: [u8]) -> Bool {
+  any offer: Offer {
+    offer.is_encoded_by(payload) and @can_use(offer.plan) and offer.answers != @latest_sounding
+  }
+}
+
+spec fn Meter.can_use(self, plan: Plan) -> Bool {
+  plan.maps.size <= @room and plan.is_worth_using()
 }
 
 fn Meter.check(self, header: Header) fails Refusal {
@@ -204,6 +218,7 @@ fn Meter.accept_offer(edit self, payload: [u8]) fails Refusal {
 
   claim succeeds == @can_hold(payload)
   claim if succeeds { @holds(payload) }
+  claim if @is_stale(payload) { fails Refusal.stale_offer }
 
   if payload.is_empty() {
     @plan = none
