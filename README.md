@@ -64,6 +64,10 @@ answer the latest sounding that it has made, whether or not that was sent or hea
 others as `:stale_offer`. So a lost sounding or a meter's restart costs a new sounding. An offer with
 no maps means "use the fallback mode", and is never stale.
 
+A new sounding makes the answer to the last one stale. So if one is still waiting to be sent, send the
+new one in its place, and if one has just gone, give its answer time to arrive first. Otherwise each
+answer can come one sounding late, and the meter keeps sounding.
+
 **Two soundings with one number can't be told apart.** A meter takes the answer to either, even with
 bits that the later one ruled out. To avoid that:
 - Send each sounding only once. To try again, call `meter.sound()` again.
