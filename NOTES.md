@@ -1,9 +1,12 @@
 # Notes
 
 ## Open questions
-- **Should a meter refuse a request for a sounding that announces a body?** It doesn't, since the
-  limit on commands doesn't apply to requests. The hub's requests are empty, but a forged one can
-  still make any meter set aside 4 KB. Refusing it from its header would lose none of the hub's.
+- **Must a restarted hub refuse a delayed answer too?** It only can if its caller helps, since it has
+  no clock and no memory of its own. The hub numbers its turns, and takes only the answer to the
+  latest. If it's restarted without `first_turn`, it uses its numbers again, and an answer from
+  before the restart can bring back an earlier log, though never a wrong or a mixed one.
+- **Should an unconfirmed log be handed over again once its meter has lost it?** It isn't. A
+  collection hands over what the meter has now, so a log that's lost at both ends is gone.
 
 ## Rules that must always hold
 1. No carrier is given more bits than its measured quality allows after the safety margin, in any
@@ -19,24 +22,38 @@
 9. Whatever went before, one new sounding and the offer that answers it, both legible, leave both
    ends with the same plan.
 10. A meter never reads the body of a command that's over its limit.
+11. A log that's handed over is, byte for byte, one that its meter was given, however frames were
+    lost, damaged, delayed or repeated, and whichever end restarted.
+12. A meter lets go of a log only after the hub's caller has confirmed that very log.
+13. Every collection ends, whatever is heard.
 
 ## Other rules that a user would notice
 - The package works on one point for each carrier of each symbol. The modem chip below it does the
   FFT, finds the start of a frame and the mains' zero crossing, and corrects each carrier's gain and
   phase.
-- Each meter says how many maps it has room for, from 1 to 16. Only its readings use them.
+- Each meter says how many maps it has room for, from 1 to 16. Only its readings and the pieces
+  of its log use them.
 - The hub chooses the safety margin, which is 3 dB by default.
 - Frames aren't signed. Checksums catch noise, but anyone on the wire could forge a reading or a map.
 - A frame carries at most 4,095 bytes, since its header has 12 bits for the size.
 - A carrier holds from 0 to 10 bits. There's no error-correcting code, so one wrong point loses a
-  mapped frame, and nothing is sent again unless the caller does it.
+  mapped frame. Outside a collection, nothing is sent again unless the caller does it.
 - A sounding takes 0.66 s. It only sees the noise of that time, so an appliance that starts later
   calls for another.
 - A meter drops its plan when it sounds the line, and the hub keeps only the plan from the last
   whole sounding that it heard, whatever its number.
 - A line whose plan would be no faster than the fallback mode gets no plan.
-- A meter refuses an offer that's too large from its header alone.
+- A meter refuses an offer that's too large from its header alone. It does the same, as
+  `:malformed`, with a request or a receipt that announces more than the hub ever puts in one.
 - An offer is only refused as stale if nothing else is wrong with it.
 - The hub answers any meter's sounding, and keeps what it learns until `forget`. It saves nothing
   across a restart.
 - A meter's slots are counted from its own mains, so it may be on any phase.
+- A collection also gives up if the meter's log changes under it as many times as the limit on idle
+  turns. Otherwise a meter that kept restarting with new logs could keep it going forever.
+- An ending counts the soundings that its collection asked for, even those that were lost.
+- After sending a receipt again, a collection asks the meter what it has. So it finds nothing new
+  only once the meter has let the log go, and it collects the next log if the meter has one by then.
+- Starting a collection for a meter that's in one begins the counts again, and keeps the bytes.
+- The last log that was handed over may be confirmed more than once, to get another receipt.
+- A meter refuses a receipt for a log that it doesn't have, even one that it has just let go.
