@@ -136,6 +136,13 @@ pub fn Meter.receive<S: Iterator of Symbol>(edit self, take signal: S) -> MeterE
 
   claim if succeeds and result is :command(command) { command.size <= @max_command }
 
+  // So is any other frame that announces more than the hub ever puts in one.
+  claim every frame.read_header returned header {
+    if (old self).is_overfull(header) { fails Refusal.malformed(_) and heard().size == header_size }
+  }
+
+  claim before frame.read_in_fallback(_, header) { not (old self).is_overfull(header) }
+
   // If a frame is legible, the meter does as it says.
   claim every sent: Transmission {
     if sent.is_heard_in(heard()) {
@@ -143,6 +150,8 @@ pub fn Meter.receive<S: Iterator of Symbol>(edit self, take signal: S) -> MeterE
         fails Refusal.not_for_us
       } else if @is_over_limit(sent.header) {
         fails Refusal.command_too_long
+      } else if @is_overfull(sent.header) {
+        fails Refusal.malformed(_)
       } else if sent.header.kind == :command {
         succeeds and result is :command(command) and command == sent.payload()
       } else if sent.header.kind == :sounding_request {
@@ -180,6 +189,10 @@ pub spec fn Meter.is_over_limit(self, header: Header) -> Bool {
   header.meter == @address and header.kind == :command and header.size > @max_command
 }
 
+pub spec fn Meter.is_overfull(self, header: Header) -> Bool {
+  header.meter == @address and header.kind == :sounding_request and header.size > 0
+}
+
 pub spec fn Meter.holds(self, payload: [u8]) -> Bool {
   plan = @plan else return payload.is_empty()
   @latest_sounding is some(answers) and Offer { plan, answers }.is_encoded_by(payload)
@@ -210,6 +223,7 @@ fn Meter.check(self, header: Header) fails Refusal {
   // These come before the body is read, so that it can't fill the memory on its way in.
   if header.kind == :offer and header.size > offer_size(@room) { fail :too_many_maps }
   if header.kind == :command and header.size > @max_command { fail :command_too_long }
+  if header.kind == :sounding_request and header.size > 0 { fail :malformed(@address) }
 }
 
 // An empty offer says to use the fallback mode, which is safe whatever the line is like.

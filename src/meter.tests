@@ -112,3 +112,11 @@ test "a reading that's too long is refused in either mode" {
   expect meter_with_plan().send([0; 4096]) fails TooLong { size: 4096 }
   expect Meter(7, room: 1).send([0; 4096]) fails TooLong { size: 4096 }
 }
+
+test "a request for a sounding that announces a body is refused from its header" {
+  symbols = frame.in_fallback(7, :sounding_request, List.filled(each(1, 4095), u8(0)), 0).list()
+  heard = Recording { symbols: symbols[..each(8, symbols.size)] }
+  var meter = Meter(7, room: 3), other = Meter(8, room: 1, max_command: 0)
+  expect meter.receive(heard) fails :malformed(7)
+  expect other.receive(heard) fails :not_for_us
+}
