@@ -19,6 +19,7 @@ import ./src/hub
 import ./src/line
 import ./src/link
 import ./src/loading
+import ./src/log
 import ./src/meter
 import ./src/plan
 import ./src/refusal
@@ -40,6 +41,13 @@ pub type Refusal = refusal.Refusal
 pub type TooLong = refusal.TooLong
 
 pub const max_payload = header.max_payload
+
+// A meter's log, and collecting it.
+pub type MeterLog = log.MeterLog
+pub type LogNumber = log.LogNumber
+pub type LogRefusal = refusal.LogRefusal
+
+pub const max_log = log.max_log
 
 // What they measure and agree on.
 pub type Link = link.Link

@@ -29,6 +29,7 @@ pub table Kind     | code: Int | is_from_meter: Bool {
   command          | 3         | false
   offer            | 4         | false
   sounding_request | 5         | false
+  receipt          | 6         | false
 }
 
 // Only a reading may name a plan, so there's no header for a map change outside the fallback mode.

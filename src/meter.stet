@@ -1,14 +1,16 @@
-// A meter's end of the link. All that it stores is one plan, and the number of its latest sounding.
+// A meter's end of the link. All that it stores is one plan, one log, and the number of its latest
+// sounding.
 
 must not panic
 
 import ./band { Slot, Symbol }
 import ./frame { Transmission }
 import ./header { Address, Header, PayloadSize, header_size, max_payload }
+import ./log { MeterLog, LogId, LogNumber, id_size }
 import ./mapped
 import ./offer { Offer, offer_size }
 import ./plan { Plan, Room }
-import ./refusal { Refusal, TooLong }
+import ./refusal { LogRefusal, Refusal, TooLong }
 import ./signal { heard }
 import ./sounding { SoundingNumber }
 
@@ -27,6 +29,8 @@ pub type Meter {
 
   // With no plan, readings go in the fallback mode.
   pub readonly plan: Frozen<Plan>? = none,
+
+  held: HeldLog? = none,
 }
   claim if @plan is some(plan) { plan.maps.size <= @room and plan.is_worth_using() }
   claim every method {
@@ -38,7 +42,11 @@ pub type Meter {
     @plan is none or (identical(@plan, old @plan) and @latest_sounding == old @latest_sounding)
   }
 
-pub type MeterEvent = command(List<u8>) | maps_changed | sounding_wanted
+// The id is worked out once, and not for each frame that needs it.
+type HeldLog { log: MeterLog, id: LogId } where log.bytes.size == id.size
+
+// After `log_released`, the hub's caller has stored that log, and the meter can take the next.
+pub type MeterEvent = command(List<u8>) | maps_changed | sounding_wanted | log_released(LogNumber)
 
 pub fn Meter.new(
   address: Address,
@@ -52,6 +60,15 @@ pub fn Meter.new(
 
   Meter { address, room, max_command, next_sounding: first_sounding }
 }
+
+// Gives the meter a log, which it keeps until it hears the hub's receipt for it.
+pub fn Meter.keep(edit self, take log: MeterLog) fails LogRefusal {
+  id = LogId.of(log) else fail :log_too_long
+  if @held is not none { fail :has_a_log }
+  @held = HeldLog { log, id }
+}
+
+pub fn Meter.log(self) -> read MeterLog? { (try @held).log }
 
 // Makes a frame that carries a reading, by the meter's plan if it has one. The frame has to go on
 // the wire in the slot `start`.
@@ -101,7 +118,7 @@ pub fn Meter.sound(edit self, start: Slot = 0) -> Transmission {
 // Reads one frame. If it's refused, the rest of its symbols may be left unread.
 pub fn Meter.receive<S: Iterator of Symbol>(edit self, take signal: S) -> MeterEvent
     fails Refusal | S.Failure {
-  claim if fails or result is not :maps_changed { identical(self, old self) }
+  claim if fails or result is not :maps_changed | :log_released(_) { identical(self, old self) }
   claim @latest_sounding == old @latest_sounding and @next_sounding == old @next_sounding
 
   // Whatever the signal, a meter accepts only the hub's frames to it, in the fallback mode.
@@ -156,6 +173,8 @@ pub fn Meter.receive<S: Iterator of Symbol>(edit self, take signal: S) -> MeterE
         succeeds and result is :command(command) and command == sent.payload()
       } else if sent.header.kind == :sounding_request {
         succeeds and result is :sounding_wanted
+      } else if sent.header.kind == :receipt {
+        succeeds == (old self).is_released_by(sent.payload())
       } else if @can_hold(sent.payload()) {
         succeeds and result is :maps_changed and @holds(sent.payload())
       } else if @is_stale(sent.payload()) {
@@ -177,12 +196,13 @@ pub fn Meter.receive<S: Iterator of Symbol>(edit self, take signal: S) -> MeterE
       @accept_offer(payload)
       :maps_changed
     }
+    :receipt => :log_released(@accept_receipt(payload))
     :reading | :sounding => never
   }
 }
 
 pub spec fn Meter.is_addressed_by(self, header: Header) -> Bool {
-  header.meter == @address and header.kind is :command | :offer | :sounding_request
+  header.meter == @address and header.kind is :command | :offer | :sounding_request | :receipt
 }
 
 pub spec fn Meter.is_over_limit(self, header: Header) -> Bool {
@@ -190,7 +210,15 @@ pub spec fn Meter.is_over_limit(self, header: Header) -> Bool {
 }
 
 pub spec fn Meter.is_overfull(self, header: Header) -> Bool {
-  header.meter == @address and header.kind == :sounding_request and header.size > 0
+  header.meter == @address and match header.kind {
+    :sounding_request => header.size > 0
+    :receipt => header.size > 14
+    else => false
+  }
+}
+
+pub spec fn Meter.is_released_by(self, receipt: [u8]) -> Bool {
+  @log() is some(log) and LogId.of(log) is some(id) and receipt == id.encode()
 }
 
 pub spec fn Meter.holds(self, payload: [u8]) -> Bool {
@@ -224,6 +252,7 @@ fn Meter.check(self, header: Header) fails Refusal {
   if header.kind == :offer and header.size > offer_size(@room) { fail :too_many_maps }
   if header.kind == :command and header.size > @max_command { fail :command_too_long }
   if header.kind == :sounding_request and header.size > 0 { fail :malformed(@address) }
+  if header.kind == :receipt and header.size > id_size { fail :malformed(@address) }
 }
 
 // An empty offer says to use the fallback mode, which is safe whatever the line is like.
@@ -243,4 +272,11 @@ fn Meter.accept_offer(edit self, payload: [u8]) fails Refusal {
   if not offer.plan.is_worth_using() { fail :malformed(@address) }
   if offer.answers != @latest_sounding { fail :stale_offer }
   @plan = Frozen.of(offer.plan)
+}
+
+fn Meter.accept_receipt(edit self, payload: [u8]) -> LogNumber fails Refusal {
+  id = LogId.decode(payload) else fail :malformed(@address)
+  if @held?.id != id { fail :stale_receipt }
+  @held = none
+  id.number
 }

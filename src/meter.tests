@@ -113,10 +113,45 @@ test "a reading that's too long is refused in either mode" {
   expect Meter(7, room: 1).send([0; 4096]) fails TooLong { size: 4096 }
 }
 
-test "a request for a sounding that announces a body is refused from its header" {
-  symbols = frame.in_fallback(7, :sounding_request, List.filled(each(1, 4095), u8(0)), 0).list()
+test "a frame that announces more than the hub ever puts in it is refused from its header" {
+  (kind, most) = each((Kind.sounding_request, 0), (Kind.receipt, 14))
+  symbols = frame.in_fallback(7, kind, List.filled(each(most + 1, 4095), u8(0)), 0).list()
   heard = Recording { symbols: symbols[..each(8, symbols.size)] }
   var meter = Meter(7, room: 3), other = Meter(8, room: 1, max_command: 0)
   expect meter.receive(heard) fails :malformed(7)
   expect other.receive(heard) fails :not_for_us
+}
+
+fn log_of(number: LogNumber, bytes: [u8]) -> MeterLog { MeterLog { number, bytes } }
+
+fn receipt_for(log: MeterLog) -> Transmission {
+  id = LogId.of(log) else panic("the log isn't too long")
+  frame.in_fallback(7, :receipt, id.encode(), 0)
+}
+
+test "a meter holds one log at a time, of up to 65,535 bytes" {
+  var meter = Meter(7, room: 1)
+  expect meter.keep(log_of(1, List.filled(65_536, u8(1)))) fails :log_too_long
+  expect meter.log() is none
+
+  first = log_of(1, List.filled(each(0, 65_535), u8(1)))
+  meter.keep(first)
+  expect meter.keep(each(first, log_of(2, "next"))) fails :has_a_log
+  expect meter.log() == first
+}
+
+test "a meter lets go of a log for its own receipt, and for no other" {
+  var meter = meter_with_plan()
+  log = log_of(1, "month")
+  meter.keep(log)
+  for other in [log_of(2, "month"), log_of(1, "mouth"), log_of(1, "")] {
+    expect meter.receive(receipt_for(other)) fails :stale_receipt
+  }
+
+  expect meter.receive(frame.in_fallback(7, :receipt, [1, 0, 0, 0], 0)) fails :malformed(7)
+  expect meter.log() == log
+
+  expect meter.receive(receipt_for(log)) == :log_released(1)
+  expect meter.log() is none and meter.plan is not none
+  expect meter.receive(receipt_for(log)) fails :stale_receipt
 }

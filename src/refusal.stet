@@ -1,4 +1,5 @@
 import ./header { Address, max_payload }
+import ./log { max_log }
 
 // Why a frame wasn't accepted.
 pub type Refusal =
@@ -11,6 +12,7 @@ pub type Refusal =
   | too_many_maps
   | stale_offer
   | command_too_long
+  | stale_receipt
 
 Refusal is Shown {
   fn text(self) -> Text {
@@ -24,6 +26,7 @@ Refusal is Shown {
       :too_many_maps => "the offer has more maps than this meter has room for"
       :stale_offer => "the offer doesn't answer this meter's latest sounding"
       :command_too_long => "the command is longer than this meter's limit"
+      :stale_receipt => "the receipt is for a log that this meter doesn't have"
     }
   }
 }
@@ -33,4 +36,16 @@ pub data TooLong { size: Size }
 
 TooLong is Shown {
   fn text(self) -> Text { "a frame holds {max_payload} bytes at most, and not {@size}" }
+}
+
+// Why a meter didn't take a log.
+pub type LogRefusal = log_too_long | has_a_log
+
+LogRefusal is Shown {
+  fn text(self) -> Text {
+    match self {
+      :log_too_long => "a log holds {max_log} bytes at most"
+      :has_a_log => "the meter still has a log that the hub hasn't confirmed"
+    }
+  }
 }

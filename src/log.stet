@@ -1,0 +1,38 @@
+// A meter's log, and what both ends know it by.
+
+must not panic
+
+import crc
+
+pub const max_log = 65_535
+
+pub type LogNumber = u32
+pub type LogSize = Int where 0 <= it <= max_log
+
+pub data MeterLog { number: LogNumber, bytes: List<u8> }
+
+// A restarted meter may reuse a number, so a log is known by its contents too. The checksum is a
+// CRC-64/XZ and not the frames' CRC-32, which is the same for all logs that end in their own.
+pub data LogId { number: LogNumber, size: LogSize, checksum: u64 }
+
+// Returns none if the log is too long for a meter to hold.
+pub fn LogId.of(log: MeterLog) -> LogId? {
+  size = try LogSize.of(log.bytes.size)
+  LogId { number: log.number, size, checksum: crc.crc64(0, log.bytes) }
+}
+
+pub const id_size = 14
+
+// Returns the three fields in order, each little-endian. A receipt's payload is just this.
+pub fn LogId.encode(self) -> [u8; id_size] {
+  var bytes = [u8(0); id_size]
+  bytes.store_le32(0, @number)
+  bytes.store_le16(4, u16(@size))
+  bytes.store_le64(6, @checksum)
+  bytes
+}
+
+pub fn LogId.decode(bytes: [u8]) -> LogId? {
+  if bytes.size != id_size { return none }
+  LogId { number: bytes.load_le32(0), size: bytes.load_le16(4), checksum: bytes.load_le64(6) }
+}

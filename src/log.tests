@@ -1,0 +1,15 @@
+test "the format, worked by hand" {
+  id = try LogId.of(MeterLog { number: 0x0403_0201, bytes: "123456789".bytes })
+  expect id.checksum == 0x995d_c9bb_df19_39fa  // The catalog's check value.
+  expect id.encode() == [1, 2, 3, 4, 9, 0, 0xfa, 0x39, 0x19, 0xdf, 0xbb, 0xc9, 0x5d, 0x99]
+}
+
+test "an id reads back" (id: LogId) { expect LogId.decode(id.encode()) == id }
+
+test "logs that end in their own CRC-32 are told apart" {
+  ids = ["1204.5 kWh", "9999.9 kWh"].map(text => {
+    LogId.of(MeterLog { number: 1, bytes: concat([text.bytes, crc.crc32(0, text).le_bytes()]) })
+  })
+
+  expect ids[0] != ids[1]
+}
