@@ -21,6 +21,7 @@ import ./src/link
 import ./src/loading
 import ./src/log
 import ./src/meter
+import ./src/piece
 import ./src/plan
 import ./src/refusal
 import ./src/signal
@@ -45,7 +46,11 @@ pub const max_payload = header.max_payload
 // A meter's log, and collecting it.
 pub type MeterLog = log.MeterLog
 pub type LogNumber = log.LogNumber
+pub type LogSize = log.LogSize
 pub type LogRefusal = refusal.LogRefusal
+pub type TurnNumber = piece.TurnNumber
+pub type PieceRequest = piece.PieceRequest
+pub type PieceSize = piece.PieceSize
 
 pub const max_log = log.max_log
 

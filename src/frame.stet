@@ -66,24 +66,20 @@ pub fn in_fallback(meter: Address, kind: Kind, payload: [u8], start: Slot) -> Tr
   build(Header { meter, kind, size: payload.size, start, plan: none }, payload, none)
 }
 
-// A reading is the only kind of frame that a plan can carry.
 pub fn by_plan(
   meter: Address,
   take plan: Frozen<Plan>,
   payload: [u8],
   start: Slot,
+  kind: Kind = :reading,
 ) -> Transmission {
-  require payload.size <= max_payload
+  require payload.size <= max_payload, kind.may_use_maps
   proved require plan.is_worth_using()
 
-  claim result.is_new(meter, :reading, start)
+  claim result.is_new(meter, kind, start)
   claim identical(result.plan, some(old plan)) and result.payload() == payload
 
-  build(
-    Header { meter, kind: :reading, size: payload.size, start, plan: plan.name() },
-    payload,
-    plan,
-  )
+  build(Header { meter, kind, size: payload.size, start, plan: plan.name() }, payload, plan)
 }
 
 pub fn check_size(payload: [u8]) fails TooLong {
@@ -190,13 +186,12 @@ pub Transmission is Iterator {
     claim @symbols_sent() == index + if result is none { 0 } else { 1 }
     claim @header == old @header and @bytes == old @bytes and identical(@plan, old @plan)
 
-    // Every symbol of a frame that isn't a reading is in the fallback mode, until its bytes run
-    // out.
-    claim if @header.kind != :reading and fallback.symbol_at(@bytes, index) is some(symbol) {
+    // Every symbol of a frame that names no plan is in the fallback mode, until its bytes run out.
+    claim if @header.plan is none and fallback.symbol_at(@bytes, index) is some(symbol) {
       result == symbol
     }
 
-    claim if @header.kind != :reading and @header.kind != :sounding {
+    claim if @header.plan is none and @header.kind != :sounding {
       result == fallback.symbol_at(@bytes, index)
     }
 

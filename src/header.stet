@@ -23,18 +23,21 @@ pub const max_payload = 4095
 pub type Address = u16
 pub type PayloadSize = Int where 0 <= it <= max_payload
 
-pub table Kind     | code: Int | is_from_meter: Bool {
-  reading          | 1         | true
-  sounding         | 2         | true
-  command          | 3         | false
-  offer            | 4         | false
-  sounding_request | 5         | false
-  receipt          | 6         | false
+pub table Kind     | code: Int | is_from_meter: Bool | may_use_maps: Bool {
+  reading          | 1         | true                | true
+  sounding         | 2         | true                | false
+  command          | 3         | false               | false
+  offer            | 4         | false               | false
+  sounding_request | 5         | false               | false
+  receipt          | 6         | false               | false
+  piece_request    | 7         | false               | false
+  piece            | 8         | true                | true
 }
 
-// Only a reading may name a plan, so there's no header for a map change outside the fallback mode.
+// Only a reading or a piece may name a plan, so there's no header for a map change outside the
+// fallback mode.
 pub data Header { meter: Address, kind: Kind, size: PayloadSize, start: Slot, plan: PlanName? }
-  where plan is none or kind == :reading
+  where plan is none or kind.may_use_maps
 
 pub fn Header.encode(self) -> [u8; header_size] {
   var bytes = [u8(0); header_size]
@@ -51,7 +54,7 @@ pub fn Header.decode(bytes: [u8; header_size]) -> Header? {
   (kind_and_size, start_and_plan) = (Int(bytes.load_le16(2)), Int(bytes.load_le16(4)))
   kind = try Kind.all.first_where(kind => kind.code == kind_and_size % 16)
   plan = PlanName.of(start_and_plan / 16)
-  if plan is not none and kind != :reading { return none }
+  if plan is not none and not kind.may_use_maps { return none }
   Header {
     meter: bytes.load_le16(0),
     kind,

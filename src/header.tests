@@ -13,7 +13,16 @@ test "the format, worked by hand" {
 }
 
 test "each kind keeps its code on the wire" {
-  kinds = [Kind.reading, :sounding, :command, :offer, :sounding_request, :receipt]
+  kinds = [
+    Kind.reading,
+    :sounding,
+    :command,
+    :offer,
+    :sounding_request,
+    :receipt,
+    :piece_request,
+    :piece,
+  ]
   for index, kind in kinds {
     expect Header.decode(with_checksum([7, 0, u8(index + 1), 0, 0, 0]))?.kind == kind
   }
@@ -32,11 +41,11 @@ test "one or two wrong bits are always noticed" {
 
 test "silence, and a kind that doesn't exist, aren't headers" {
   expect Header.decode([0; header_size]) is none
-  expect Header.decode(with_checksum([7, 0, each(u8(0), 7, 15), 0, 0, 0])) is none
+  expect Header.decode(with_checksum([7, 0, each(u8(0), 9, 15), 0, 0, 0])) is none
 }
 
-test "nothing but a reading can name a plan" {
-  code = each(u8(2), 3, 4, 5, 6)
+test "nothing but a reading or a piece can name a plan" {
+  code = each(u8(2), 3, 4, 5, 6, 7)
   expect Header.decode(with_checksum([7, 0, code, 0, 0x00, 0])) is not none
   expect Header.decode(with_checksum([7, 0, code, 0, 0x10, 0])) is none
 }

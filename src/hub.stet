@@ -173,7 +173,8 @@ fn Hub.receive_body<S: Iterator of Symbol>(edit self, edit signal: S, header: He
       @links[header.meter] = read_sounding(edit signal, header, @margin)
       :sounded(header.meter)
     }
-    :command | :offer | :sounding_request | :receipt => fail Refusal.not_for_us
+    :command | :offer | :sounding_request | :receipt | :piece_request | :piece =>
+      fail Refusal.not_for_us
   }
 }
 

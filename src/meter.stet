@@ -9,6 +9,7 @@ import ./header { Address, Header, PayloadSize, header_size, max_payload }
 import ./log { MeterLog, LogId, LogNumber, id_size }
 import ./mapped
 import ./offer { Offer, offer_size }
+import ./piece { PieceRequest, PieceSize, max_piece, request_size }
 import ./plan { Plan, Room }
 import ./refusal { LogRefusal, Refusal, TooLong }
 import ./signal { heard }
@@ -45,8 +46,12 @@ pub type Meter {
 // The id is worked out once, and not for each frame that needs it.
 type HeldLog { log: MeterLog, id: LogId } where log.bytes.size == id.size
 
-// After `log_released`, the hub's caller has stored that log, and the meter can take the next.
-pub type MeterEvent = command(List<u8>) | maps_changed | sounding_wanted | log_released(LogNumber)
+pub type MeterEvent =
+  | command(List<u8>)
+  | maps_changed
+  | sounding_wanted
+  | piece_wanted(PieceRequest)
+  | log_released(LogNumber)  // The hub's caller has stored it, and the meter can take the next.
 
 pub fn Meter.new(
   address: Address,
@@ -115,6 +120,32 @@ pub fn Meter.sound(edit self, start: Slot = 0) -> Transmission {
   frame.in_fallback(@address, :sounding, [u8(@room), low, high], start)
 }
 
+// Makes the frame that the hub is waiting for after this event, if there is one. That may be a
+// sounding, so save `next_sounding` before it's sent.
+pub fn Meter.answer(edit self, event: MeterEvent, start: Slot = 0) -> Transmission? {
+  match event {
+    :sounding_wanted => @sound(start)
+    :piece_wanted(request) => @send_piece(request, start)
+    :command(_) | :maps_changed | :log_released(_) => none
+  }
+}
+
+fn Meter.send_piece(self, request: PieceRequest, start: Slot) -> Transmission {
+  if @plan is some(plan) and plan.name() == request.plan {
+    frame.by_plan(@address, plan, @piece_for(request, max_piece), start, :piece)
+  } else {
+    frame.in_fallback(@address, :piece, @piece_for(request, request.fallback_size), start)
+  }
+}
+
+inline fn Meter.piece_for(self, request: PieceRequest, most: PieceSize) -> List<u8> {
+  held = @held else return copy piece.encode_no_log(request.turn)[..]
+
+  // The hub may be partway through a longer log, which the meter had before it restarted.
+  offset = min(request.offset, held.id.size)
+  piece.encode(request.turn, held.id, offset, held.log.bytes[offset..].first_items(most))
+}
+
 // Reads one frame. If it's refused, the rest of its symbols may be left unread.
 pub fn Meter.receive<S: Iterator of Symbol>(edit self, take signal: S) -> MeterEvent
     fails Refusal | S.Failure {
@@ -173,6 +204,10 @@ pub fn Meter.receive<S: Iterator of Symbol>(edit self, take signal: S) -> MeterE
         succeeds and result is :command(command) and command == sent.payload()
       } else if sent.header.kind == :sounding_request {
         succeeds and result is :sounding_wanted
+      } else if sent.header.kind == :piece_request {
+        every request: PieceRequest {
+          if sent.payload() == request.encode() { succeeds and result == :piece_wanted(request) }
+        }
       } else if sent.header.kind == :receipt {
         succeeds == (old self).is_released_by(sent.payload())
       } else if @can_hold(sent.payload()) {
@@ -197,12 +232,15 @@ pub fn Meter.receive<S: Iterator of Symbol>(edit self, take signal: S) -> MeterE
       :maps_changed
     }
     :receipt => :log_released(@accept_receipt(payload))
-    :reading | :sounding => never
+    :piece_request =>
+      :piece_wanted(PieceRequest.decode(payload) else fail Refusal.malformed(@address))
+    :reading | :sounding | :piece => never
   }
 }
 
 pub spec fn Meter.is_addressed_by(self, header: Header) -> Bool {
-  header.meter == @address and header.kind is :command | :offer | :sounding_request | :receipt
+  header.meter == @address
+    and header.kind is :command | :offer | :sounding_request | :receipt | :piece_request
 }
 
 pub spec fn Meter.is_over_limit(self, header: Header) -> Bool {
@@ -213,6 +251,7 @@ pub spec fn Meter.is_overfull(self, header: Header) -> Bool {
   header.meter == @address and match header.kind {
     :sounding_request => header.size > 0
     :receipt => header.size > 14
+    :piece_request => header.size > 10
     else => false
   }
 }
@@ -253,6 +292,7 @@ fn Meter.check(self, header: Header) fails Refusal {
   if header.kind == :command and header.size > @max_command { fail :command_too_long }
   if header.kind == :sounding_request and header.size > 0 { fail :malformed(@address) }
   if header.kind == :receipt and header.size > id_size { fail :malformed(@address) }
+  if header.kind == :piece_request and header.size > request_size { fail :malformed(@address) }
 }
 
 // An empty offer says to use the fallback mode, which is safe whatever the line is like.

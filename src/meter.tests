@@ -1,5 +1,7 @@
 import ./band { Bits, carriers, slots }
 import ./header { Kind }
+import ./piece { Answer, Piece }
+import ./plan { PlanName }
 import ./signal { Recording }
 import ./tone_map { ToneMap }
 
@@ -114,7 +116,7 @@ test "a reading that's too long is refused in either mode" {
 }
 
 test "a frame that announces more than the hub ever puts in it is refused from its header" {
-  (kind, most) = each((Kind.sounding_request, 0), (Kind.receipt, 14))
+  (kind, most) = each((Kind.sounding_request, 0), (Kind.receipt, 14), (Kind.piece_request, 10))
   symbols = frame.in_fallback(7, kind, List.filled(each(most + 1, 4095), u8(0)), 0).list()
   heard = Recording { symbols: symbols[..each(8, symbols.size)] }
   var meter = Meter(7, room: 3), other = Meter(8, room: 1, max_command: 0)
@@ -154,4 +156,51 @@ test "a meter lets go of a log for its own receipt, and for no other" {
   expect meter.receive(receipt_for(log)) == :log_released(1)
   expect meter.log() is none and meter.plan is not none
   expect meter.receive(receipt_for(log)) fails :stale_receipt
+}
+
+// Returns the meter's answer, and whether it went by maps.
+fn ask(edit meter: Meter, offset: Int, plan: PlanName?) -> (Answer?, Bool) {
+  request = PieceRequest { turn: 5, offset, plan, fallback_size: 3 }
+  event = meter.receive(frame.in_fallback(7, :piece_request, request.encode(), 0))
+  var sent = meter.answer(event, start: 9) else panic("a request is always answered")
+  header = frame.read_header(edit sent)
+  expect header.meter == 7 and header.kind == :piece and header.start == 9
+  if header.plan is none {
+    return (Answer.decode(frame.read_in_fallback(edit sent, header)), false)
+  }
+
+  (Answer.decode(frame.read_by_plan(edit sent, header, plan_with(1))), true)
+}
+
+fn answer_with(log: MeterLog, from: Int, to: Int) -> Answer? {
+  Answer {
+    turn: 5,
+    piece: Piece { id: try LogId.of(log), offset: from, bytes: log.bytes[from..to] },
+  }
+}
+
+test "a piece fills a frame by the named plan, and is short if the meter hasn't that plan" {
+  var meter = meter_with_plan()
+  log = log_of(1, List.filled_by(5000, at => u8(at % 251)))
+  meter.keep(log)
+  expect ask(edit meter, 10, plan_with(1).name()) == (answer_with(log, 10, 4085), true)
+  expect ask(edit meter, 10, plan_with(2).name()) == (answer_with(log, 10, 13), false)
+  expect ask(edit meter, 10, none) == (answer_with(log, 10, 13), false)
+}
+
+test "a piece stops at the end of the log, and a meter with no log says so" {
+  var meter = Meter(7, room: 1, max_command: 0)
+  expect ask(edit meter, 0, none).0 == Answer { turn: 5, piece: none }
+
+  log = log_of(1, "month")
+  meter.keep(log)
+  expect ask(edit meter, 4, none).0 == answer_with(log, 4, 5)
+  expect ask(edit meter, each(5, 6, 65_535), none).0 == answer_with(log, 5, 5)
+}
+
+test "a meter answers a request for a sounding with a new one, and has no answer to other events" {
+  var meter = meter_with_plan()
+  expect meter.answer(each(MeterEvent.maps_changed, :command([]), :log_released(1))) is none
+  expect meter.answer(:sounding_wanted)?.header.kind == :sounding
+  expect meter.next_sounding == 2 and meter.plan is none
 }

@@ -1,0 +1,86 @@
+// How the hub asks for a piece of a log, and how the meter answers. Numbers are little-endian.
+//
+//   A request                              An answer
+//   0 to 3  the turn's number              0 to 3    the number of the turn that it answers
+//   4, 5    where the piece begins         4 to 17   the log's id
+//   6, 7    the name of a plan, or 0       18, 19    where the piece begins
+//   8, 9    its size in the fallback mode  20 on     the piece's bytes
+//
+// A meter with no log answers with just the turn's number. The hub's choices are all in the
+// request, so a meter remembers nothing about a collection.
+
+must not panic
+
+import ./header { max_payload }
+import ./log { LogId, LogSize }
+import ./plan { PlanName }
+
+// The hub numbers its turns, so that an answer can say which one it's for.
+pub type TurnNumber = u32
+
+pub const request_size = 10
+const turn_size = 4
+const bytes_start = 20
+
+pub const max_piece = max_payload - bytes_start
+
+pub type PieceSize = Int where 0 <= it <= max_piece
+
+// A meter that has the named plan sends as much as a frame holds, by that plan. Any other sends up
+// to `fallback_size` bytes in the fallback mode.
+pub data PieceRequest {
+  turn: TurnNumber,
+  offset: LogSize,
+  plan: PlanName?,
+  fallback_size: PieceSize,
+}
+
+pub fn PieceRequest.encode(self) -> [u8; request_size] {
+  var bytes = [u8(0); request_size]
+  bytes.store_le32(0, @turn)
+  bytes.store_le16(4, u16(@offset))
+  bytes.store_le16(6, u16(@plan else 0))
+  bytes.store_le16(8, u16(@fallback_size))
+  bytes
+}
+
+pub fn PieceRequest.decode(bytes: [u8]) -> PieceRequest? {
+  if bytes.size != request_size { return none }
+  PieceRequest {
+    turn: bytes.load_le32(0),
+    offset: bytes.load_le16(4),
+    plan: PlanName.of(bytes.load_le16(6)),
+    fallback_size: try PieceSize.of(bytes.load_le16(8)),
+  }
+}
+
+pub data Piece { id: LogId, offset: LogSize, bytes: List<u8> } where offset + bytes.size <= id.size
+
+// The piece is none if the meter has no log.
+pub data Answer { turn: TurnNumber, piece: Piece? }
+
+pub fn encode_no_log(turn: TurnNumber) -> [u8; turn_size] { turn.le_bytes() }
+
+// This takes the bytes where they lie in the log, since a `Piece` would be one more copy of them.
+pub inline fn encode(turn: TurnNumber, id: LogId, offset: LogSize, bytes: [u8]) -> List<u8> {
+  require bytes.size <= max_piece
+
+  var payload = List.filled(bytes_start + bytes.size, u8(0))
+  payload.store_le32(0, turn)
+  payload[turn_size..18].copy_from(id.encode())
+  payload.store_le16(18, u16(offset))
+  payload[bytes_start..].copy_from(bytes)
+  payload
+}
+
+pub fn Answer.decode(payload: [u8]) -> Answer? {
+  turn = try payload.le32(0)
+  if payload.size == turn_size { return Answer { turn, piece: none } }
+  if payload.size < bytes_start { return none }
+
+  id = try LogId.decode(payload[turn_size..18])
+  offset: LogSize = payload.load_le16(18)
+  bytes = payload[bytes_start..]
+  if offset + bytes.size > id.size { return none }
+  Answer { turn, piece: Piece { id, offset, bytes } }
+}
