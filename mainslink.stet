@@ -12,6 +12,7 @@
 pub module
 
 import ./src/band
+import ./src/collector
 import ./src/fallback
 import ./src/frame
 import ./src/header
@@ -26,6 +27,7 @@ import ./src/plan
 import ./src/refusal
 import ./src/signal
 import ./src/sounding
+import ./src/tally
 import ./src/tone_map
 import ./src/constellation
 
@@ -48,6 +50,11 @@ pub type MeterLog = log.MeterLog
 pub type LogNumber = log.LogNumber
 pub type LogSize = log.LogSize
 pub type LogRefusal = refusal.LogRefusal
+pub type Patience = tally.Patience
+pub type Turn = hub.Turn
+pub type Ending = collector.Ending
+pub type Outcome = collector.Outcome
+pub type NoCollection = refusal.NoCollection
 pub type TurnNumber = piece.TurnNumber
 pub type PieceRequest = piece.PieceRequest
 pub type PieceSize = piece.PieceSize

@@ -1,32 +1,46 @@
-// The cooperative's end of the link. It measures each meter's line, draws up its plan, and reads
-// its frames. Everything that it sends is in the fallback mode.
+// The cooperative's end of the link. It measures each meter's line, draws up its plan, reads its
+// frames, and collects its logs. Everything that it sends is in the fallback mode.
 
 must not panic
 
 import ./band { Slot, Symbol, slots }
+import ./collector { Collector, Ending }
 import ./frame { Transmission }
 import ./header { Address, Header, header_size }
 import ./link { Link }
 import ./loading { Margin }
 import ./offer { Offer }
+import ./piece { Answer, TurnNumber }
 import ./plan { Plan, Room }
-import ./refusal { Refusal, TooLong }
+import ./refusal { NoCollection, Refusal, TooLong }
 import ./signal { heard }
 import ./sounding { SoundingNumber }
+import ./tally { Patience }
 
-pub type Hub { pub readonly margin: Margin, links: Map<Address, Link> }
+pub type Hub {
+  pub readonly margin: Margin,
+
+  // Save this after each `take_turn` and before its frame is sent, to give to `new` after a
+  // restart.
+  pub readonly next_turn: TurnNumber,
+  links: Map<Address, Link>,
+  collectors: Map<Address, Collector>,
+}
   claim every _, link in @links { link.margin == @margin }
   claim every method { @margin == old @margin }
 
-// After `sounded`, the meter is waiting for an offer.
-pub type HubEvent = reading(Reading) | sounded(Address)
+// After `sounded`, the meter is waiting for an offer. After `answered`, its collection is ready for
+// the next turn.
+pub type HubEvent = reading(Reading) | sounded(Address) | answered(Address)
+
+pub type Turn = send(Transmission) | ended(Ending)
 
 pub data Reading { meter: Address, bytes: List<u8>, is_in_fallback: Bool }
 
-pub fn Hub.new(margin: Margin = 3) -> Hub {
-  claim result.margin == margin
+pub fn Hub.new(margin: Margin = 3, first_turn: TurnNumber = 0) -> Hub {
+  claim result.margin == margin and result.next_turn == first_turn
 
-  Hub { margin, links: Map() }
+  Hub { margin, next_turn: first_turn, links: Map(), collectors: Map() }
 }
 
 // Returns what came of the meter's latest sounding.
@@ -39,6 +53,7 @@ pub fn Hub.forget(edit self, meter: Address) {
   }
 
   _ = @links.swap_remove(meter)
+  _ = @collectors.swap_remove(meter)
 }
 
 // Makes a frame that gives a meter the hub's plan for it, or that tells it to use the fallback mode
@@ -78,11 +93,31 @@ pub fn Hub.send(self, meter: Address, command: [u8], start: Slot = 0) -> Transmi
   frame.in_fallback(meter, :command, command, start)
 }
 
+// Starts a collection of the meter's log, in place of any that's running. It gives up after
+// `patience` turns in a row that bring no more of the log.
+pub fn Hub.collect(edit self, meter: Address, patience: Patience = 40) {
+  @collectors.get_or_insert(meter, Collector()).start(patience)
+}
+
+// Returns the next frame of the meter's collection, or how that ended. Give any answer to `receive`
+// first. Calling this without one is how the hub is told that none came.
+pub fn Hub.take_turn(edit self, meter: Address, start: Slot = 0) -> Turn fails NoCollection {
+  edit collector = @collectors.get(meter) else fail NoCollection { meter }
+  order = collector.take_turn(@next_turn) else fail NoCollection { meter }
+  @next_turn = @next_turn +% 1
+  match take order {
+    :ask(request) => :send(frame.in_fallback(meter, :piece_request, request.encode(), start))
+    :end(ending) => :ended(ending)
+  }
+}
+
 // Reads one frame. If it's refused, the rest of its symbols may be left unread.
 pub fn Hub.receive<S: Iterator of Symbol>(edit self, take signal: S) -> HubEvent
     fails Refusal | S.Failure {
-  // Only a whole sounding changes anything, and only for its own meter.
-  claim if fails or result is not :sounded(_) { identical(self, old self) }
+  // Only a whole sounding or an answer changes anything, and only a sounding changes a link, which
+  // is its own meter's.
+  claim if fails or result is :reading(_) { identical(self, old self) }
+  claim if fails or result is not :sounded(_) { identical(@links, old @links) }
   claim if succeeds and result is :sounded(meter) {
     every other: Address {
       other == meter or identical(@links.get(other), (old @links).get(other))
@@ -168,13 +203,19 @@ fn Hub.receive_body<S: Iterator of Symbol>(edit self, edit signal: S, header: He
   }
 
   match header.kind {
-    :reading => :reading(@read_reading(edit signal, header))
+    :reading => {
+      bytes = @read_payload(edit signal, header)
+      :reading(Reading { meter: header.meter, bytes, is_in_fallback: header.plan is none })
+    }
+    :piece => {
+      @accept_answer(header, @read_payload(edit signal, header))
+      :answered(header.meter)
+    }
     :sounding => {
       @links[header.meter] = read_sounding(edit signal, header, @margin)
       :sounded(header.meter)
     }
-    :command | :offer | :sounding_request | :receipt | :piece_request | :piece =>
-      fail Refusal.not_for_us
+    :command | :offer | :sounding_request | :receipt | :piece_request => fail Refusal.not_for_us
   }
 }
 
@@ -189,18 +230,22 @@ pub spec fn Hub.is_unknown_map(self, header: Header) -> Bool {
     and not (@link(header.meter) is some(link) and link.plan is some(plan) and plan.name() == name)
 }
 
-fn Hub.read_reading<S: Iterator of Symbol>(self, edit signal: S, header: Header) -> Reading
+fn Hub.read_payload<S: Iterator of Symbol>(self, edit signal: S, header: Header) -> List<u8>
     fails Refusal | S.Failure {
   meter = header.meter
-  bytes = if header.plan is none {
+  if header.plan is none {
     frame.read_in_fallback(edit signal, header)
   } else if @link(meter) is some(link) and link.plan is some(plan) and plan.name() == header.plan {
     frame.read_by_plan(edit signal, header, plan)
   } else {
     fail Refusal.unknown_map(meter)
   }
+}
 
-  Reading { meter, bytes, is_in_fallback: header.plan is none }
+fn Hub.accept_answer(edit self, header: Header, payload: [u8]) fails Refusal {
+  answer = Answer.decode(payload) else fail :malformed(header.meter)
+  edit collector = @collectors.get(header.meter) else fail :stale_answer(header.meter)
+  if not collector.hear(answer) { fail :stale_answer(header.meter) }
 }
 
 fn read_sounding<S: Iterator of Symbol>(edit signal: S, header: Header, margin: Margin) -> Link

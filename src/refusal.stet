@@ -13,6 +13,7 @@ pub type Refusal =
   | stale_offer
   | command_too_long
   | stale_receipt
+  | stale_answer(Address)
 
 Refusal is Shown {
   fn text(self) -> Text {
@@ -27,6 +28,7 @@ Refusal is Shown {
       :stale_offer => "the offer doesn't answer this meter's latest sounding"
       :command_too_long => "the command is longer than this meter's limit"
       :stale_receipt => "the receipt is for a log that this meter doesn't have"
+      :stale_answer(meter) => "an answer from meter {meter} isn't one that the hub is waiting for"
     }
   }
 }
@@ -48,4 +50,11 @@ LogRefusal is Shown {
       :has_a_log => "the meter still has a log that the hub hasn't confirmed"
     }
   }
+}
+
+// A turn was asked for, but that meter's collection has ended or was never started.
+pub data NoCollection { meter: Address }
+
+NoCollection is Shown {
+  fn text(self) -> Text { "no collection is running for meter {@meter}" }
 }

@@ -1,0 +1,76 @@
+// What the hub knows about one meter's logs, and the collection that it's running, if any.
+
+must not panic
+
+import ./download { Download }
+import ./log { LogSize, MeterLog }
+import ./piece { Answer, PieceRequest, TurnNumber }
+import ./tally { Patience, Tally }
+
+pub type Collector {
+  // This outlasts a collection, so that the next one can carry on from it.
+  download: Download? = none,
+  collection: Collection? = none,
+}
+
+type Collection {
+  tally: Tally,
+
+  // The latest turn, until it's answered.
+  open_turn: TurnNumber? = none,
+  answer: Answer? = none,
+}
+
+// `gave_up` has how many of the log's bytes the hub is keeping for the next collection.
+pub type Outcome = handed_over(MeterLog) | nothing_new | gave_up(LogSize)
+
+pub data Ending { outcome: Outcome, turns: Size, soundings: Size }
+
+// What the hub is to do in a turn.
+pub type Order = ask(PieceRequest) | end(Ending)
+
+pub fn Collector.new() -> Collector { Collector {} }
+
+pub fn Collector.start(edit self, patience: Patience) {
+  @collection = Collection { tally: Tally(patience) }
+}
+
+// Takes the first answer to the latest turn, and returns false for any other. The meter made that
+// one after the turn began, so it can't be about a log that the meter had only before.
+pub fn Collector.hear(edit self, take answer: Answer) -> Bool {
+  edit collection = @collection else return false
+  if collection.open_turn != answer.turn { return false }
+  collection.open_turn = none
+  collection.answer = answer
+  true
+}
+
+// Closes the latest turn, and decides on the next. Returns none if no collection is running.
+pub fn Collector.take_turn(edit self, turn: TurnNumber) -> Order? {
+  collection = try @collection.take()
+  if collection.answer is some(answer) and @take_in(answer) is some(outcome) {
+    return end(outcome, collection.tally)
+  }
+
+  held: LogSize = @download?.bytes.size else 0
+  tally = collection.tally.with_turn(held, is_sounding: false)
+    else return end(:gave_up(held), collection.tally)
+  @collection = Collection { tally, open_turn: turn }
+  :ask(PieceRequest { turn, offset: held, plan: none, fallback_size: 512 })
+}
+
+// Returns an outcome if this answer ends the collection.
+fn Collector.take_in(edit self, answer: Answer) -> Outcome? {
+  earlier = @download.take()
+  piece = answer.piece else return :nothing_new
+
+  var download = earlier else Download(piece.id)
+  download.add(piece)
+  log = download.finish()
+  @download = download
+  :handed_over(try log)
+}
+
+fn end(take outcome: Outcome, tally: Tally) -> Order {
+  :end(Ending { outcome, turns: tally.turns, soundings: tally.soundings })
+}

@@ -1,0 +1,88 @@
+// Collections of logs, through the package's public names.
+import mainslink { Ending, Hub, Meter, NoCollection }
+import ./site { Site, drawn, month }
+
+test "a log comes whole, whatever its size" {
+  var site = Site()
+  log = drawn(1, each(0, 1, 127, 128, 129, 4075, 4076))
+  site.meter.keep(log)
+  expect site.collect().outcome == :handed_over(log)
+}
+
+test "a meter with no log has nothing new" {
+  var site = Site()
+  expect site.collect() == Ending { outcome: :nothing_new, turns: 1, soundings: 0 }
+}
+
+test "with every frame lost, a collection gives up after 40 turns, or as many as the caller chose" {
+  var site = Site()
+  site.meter.keep(month())
+  site.losses = :everything
+  expect site.collect() == Ending { outcome: :gave_up(0), turns: 40, soundings: 0 }
+
+  patience = each(10, 1000)
+  site.hub.collect(7, patience)
+  expect site.finish() == Ending { outcome: :gave_up(0), turns: patience, soundings: 0 }
+}
+
+test "there are no turns before a collection, after its end, or once its meter is forgotten" {
+  var site = Site()
+  expect site.hub.take_turn(7) fails NoCollection { meter: 7 }
+  _ = site.collect()
+  expect site.hub.take_turn(7) fails NoCollection { meter: 7 }
+
+  site.meter.keep(month())
+  site.hub.collect(7)
+  expect site.take_turn() is none and site.take_turn() is none
+  site.hub.forget(7)
+  expect site.hub.take_turn(7) fails NoCollection { meter: 7 }
+
+  site.losses = :everything
+  expect site.collect().outcome == :gave_up(0)
+}
+
+test "the hub takes one answer to its latest turn, and refuses any other" {
+  var site = Site()
+  site.meter.keep(month())
+  site.hub.collect(7)
+  :send(request) = site.hub.take_turn(7) else panic("the collection has only begun")
+  answer = try site.meter.answer(site.meter.receive(request))
+  expect site.hub.receive(answer) == :answered(7)
+  expect site.hub.receive(answer) fails :stale_answer(7)
+
+  _ = site.hub.take_turn(7)
+  expect site.hub.receive(answer) fails :stale_answer(7)
+  expect site.finish().outcome == :handed_over(month())
+}
+
+test "an answer from before the hub forgot the meter, or restarted with its next turn, is refused" {
+  var site = Site()
+  site.hub = Hub(first_turn: each(u32(0), 4_294_967_295))
+  site.meter.keep(drawn(1, 12))
+  _ = site.collect()
+  if each(true, false) {
+    site.hub.forget(7)
+  } else {
+    site.hub = Hub(first_turn: site.hub.next_turn)
+  }
+
+  site.meter = Meter(7, room: 3)
+  site.substitutes = site.answers
+  expect site.collect().outcome == :nothing_new
+}
+
+test "a collection ends even if the meter keeps restarting with new logs" {
+  var site = Site()
+  site.hub.collect(7)
+  for restarts in 0..100 {
+    site.meter = Meter(7, room: 3, first_sounding: site.meter.next_sounding)
+    site.meter.keep(drawn(1, 14_100, seed: restarts))
+    for _ in 0..2 {
+      ending = site.take_turn() else continue
+      expect ending.outcome is :gave_up(_) and restarts >= 40
+      return
+    }
+  }
+
+  panic("the collection is still going")
+}

@@ -1,0 +1,73 @@
+// A hub and a meter on a noisy line, with a caller that carries a collection's frames.
+import mainslink {
+  Dimmer, Ending, Hub, Line, LogNumber, Meter, MeterLog, Mill, Recording, Transmission,
+}
+import random
+
+pub type Losses = nothing | everything | after(Duration)
+
+pub data Site {
+  hub: Hub,
+  meter: Meter,
+  line: Line,
+  losses: Losses = :nothing,
+
+  // The meter's answers that got through, and those that the hub is to hear in place of its next.
+  answers: List<Recording> = [],
+  substitutes: List<Recording> = [],
+}
+
+pub fn Site.new(metres: u16 = 600, seed: Int = 1) -> Site {
+  var line = Line(metres, seed)
+  line.switch_on(:mill(Mill { khz: 42, decibels: 35 }))
+  line.switch_on(:dimmer(Dimmer { slot: 3, decibels: 32 }))
+  Site { hub: Hub(margin: 3), meter: Meter(7, room: 3), line }
+}
+
+pub fn drawn(number: LogNumber, size: Size, seed: Int = 1) -> MeterLog {
+  var rng = random.new(seed)
+  MeterLog { number, bytes: rng.bytes(size) }
+}
+
+pub fn month() -> MeterLog { drawn(1, 14_100) }
+
+// A frame that's lost still takes its time on the line.
+fn Site.carry(edit self, take frame: Transmission) -> Recording? {
+  heard = @line.carry(frame)
+  is_lost = match @losses {
+    :nothing => false
+    :everything => true
+    :after(time) => @line.elapsed > time
+  }
+
+  if is_lost { none } else { heard }
+}
+
+pub fn Site.tell_meter(edit self, take frame: Transmission) {
+  expect frame.header.plan is none
+  heard = @carry(frame) else return
+  event = @meter.receive(heard) catch _ { return }
+  answer = @carry(@meter.answer(event, @line.slot) else return) else return
+  @answers.push(answer)
+  _ = @hub.receive(if @substitutes.is_empty() { answer } else { @substitutes.remove(0) }) catch _ {}
+}
+
+pub fn Site.take_turn(edit self) -> Ending? {
+  match @hub.take_turn(@meter.address, @line.slot) {
+    :send(frame) => @tell_meter(frame)
+    :ended(ending) => return ending
+  }
+
+  none
+}
+
+pub fn Site.finish(edit self) -> Ending {
+  loop {
+    if @take_turn() is some(ending) { return ending }
+  }
+}
+
+pub fn Site.collect(edit self) -> Ending {
+  @hub.collect(@meter.address)
+  @finish()
+}
