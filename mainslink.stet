@@ -55,6 +55,7 @@ pub type Turn = hub.Turn
 pub type Ending = collector.Ending
 pub type Outcome = collector.Outcome
 pub type NoCollection = refusal.NoCollection
+pub type NotHandedOver = refusal.NotHandedOver
 pub type TurnNumber = piece.TurnNumber
 pub type PieceRequest = piece.PieceRequest
 pub type PieceSize = piece.PieceSize

@@ -3,13 +3,16 @@
 must not panic
 
 import ./download { Download }
-import ./log { LogSize, MeterLog }
+import ./log { LogId, LogSize, MeterLog }
 import ./piece { Answer, PieceRequest, TurnNumber }
 import ./tally { Patience, Tally }
 
 pub type Collector {
-  // This outlasts a collection, so that the next one can carry on from it.
-  download: Download? = none,
+  // This outlasts a collection, so that the next one can carry on from it. A whole log stays until
+  // it's confirmed, so handing it over again only takes the meter's word that it still has it.
+  pub readonly download: Download? = none,
+  pub readonly last_handed_over: LogId? = none,
+  pub readonly last_confirmed: LogId? = none,
   collection: Collection? = none,
 }
 
@@ -27,12 +30,20 @@ pub type Outcome = handed_over(MeterLog) | nothing_new | gave_up(LogSize)
 pub data Ending { outcome: Outcome, turns: Size, soundings: Size }
 
 // What the hub is to do in a turn.
-pub type Order = ask(PieceRequest) | end(Ending)
+pub type Order = ask(PieceRequest) | send_receipt(LogId) | end(Ending)
 
 pub fn Collector.new() -> Collector { Collector {} }
 
 pub fn Collector.start(edit self, patience: Patience) {
   @collection = Collection { tally: Tally(patience) }
+}
+
+// Returns false unless this is the last log that was handed over.
+pub fn Collector.confirm(edit self, id: LogId) -> Bool {
+  if @last_handed_over != id { return false }
+  @last_confirmed = id
+  if @download?.id == id { @download = none }
+  true
 }
 
 // Takes the first answer to the latest turn, and returns false for any other. The meter made that
@@ -56,6 +67,10 @@ pub fn Collector.take_turn(edit self, turn: TurnNumber) -> Order? {
   tally = collection.tally.with_turn(held, is_sounding: false)
     else return end(:gave_up(held), collection.tally)
   @collection = Collection { tally, open_turn: turn }
+  if collection.answer?.piece is some(piece) and piece.id == @last_confirmed {
+    return :send_receipt(piece.id)
+  }
+
   :ask(PieceRequest { turn, offset: held, plan: none, fallback_size: 512 })
 }
 
@@ -63,12 +78,15 @@ pub fn Collector.take_turn(edit self, turn: TurnNumber) -> Order? {
 fn Collector.take_in(edit self, answer: Answer) -> Outcome? {
   earlier = @download.take()
   piece = answer.piece else return :nothing_new
+  if piece.id == @last_confirmed { return none }
 
   var download = earlier else Download(piece.id)
   download.add(piece)
   log = download.finish()
   @download = download
-  :handed_over(try log)
+  whole = try log
+  @last_handed_over = piece.id
+  :handed_over(whole)
 }
 
 fn end(take outcome: Outcome, tally: Tally) -> Order {

@@ -9,10 +9,11 @@ import ./frame { Transmission }
 import ./header { Address, Header, header_size }
 import ./link { Link }
 import ./loading { Margin }
+import ./log { LogId, MeterLog }
 import ./offer { Offer }
 import ./piece { Answer, TurnNumber }
 import ./plan { Plan, Room }
-import ./refusal { NoCollection, Refusal, TooLong }
+import ./refusal { NoCollection, NotHandedOver, Refusal, TooLong }
 import ./signal { heard }
 import ./sounding { SoundingNumber }
 import ./tally { Patience }
@@ -107,8 +108,23 @@ pub fn Hub.take_turn(edit self, meter: Address, start: Slot = 0) -> Turn fails N
   @next_turn = @next_turn +% 1
   match take order {
     :ask(request) => :send(frame.in_fallback(meter, :piece_request, request.encode(), start))
+    :send_receipt(id) => :send(receipt(meter, id, start))
     :end(ending) => :ended(ending)
   }
+}
+
+// Call this once the log is safely stored. It makes the receipt, which lets the meter drop the log.
+// If that's lost, the next collection sends it again.
+pub fn Hub.confirm(edit self, meter: Address, log: MeterLog, start: Slot = 0) -> Transmission
+    fails NotHandedOver {
+  id = LogId.of(log) else fail NotHandedOver { meter }
+  edit collector = @collectors.get(meter) else fail NotHandedOver { meter }
+  if not collector.confirm(id) { fail NotHandedOver { meter } }
+  receipt(meter, id, start)
+}
+
+fn receipt(meter: Address, id: LogId, start: Slot) -> Transmission {
+  frame.in_fallback(meter, :receipt, id.encode(), start)
 }
 
 // Reads one frame. If it's refused, the rest of its symbols may be left unread.

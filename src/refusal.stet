@@ -58,3 +58,12 @@ pub data NoCollection { meter: Address }
 NoCollection is Shown {
   fn text(self) -> Text { "no collection is running for meter {@meter}" }
 }
+
+// A log was confirmed that isn't the last one handed over from that meter.
+pub data NotHandedOver { meter: Address }
+
+NotHandedOver is Shown {
+  fn text(self) -> Text {
+    "that isn't the last log that was handed over from meter {@meter}"
+  }
+}

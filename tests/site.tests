@@ -71,3 +71,16 @@ pub fn Site.collect(edit self) -> Ending {
   @hub.collect(@meter.address)
   @finish()
 }
+
+// Confirms a log and carries the receipt, which the meter has to act on.
+pub fn Site.confirm(edit self, log: MeterLog) {
+  receipt = @hub.confirm(@meter.address, log, @line.slot)
+  expect @meter.receive(@line.carry(receipt)) == :log_released(log.number)
+  expect @meter.log() is none
+}
+
+// Gives the meter a log, which one collection has to hand over.
+pub fn Site.fetch(edit self, log: MeterLog) {
+  @meter.keep(log)
+  expect @collect().outcome == :handed_over(log)
+}
