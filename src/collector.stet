@@ -5,6 +5,8 @@ must not panic
 import ./download { Download }
 import ./log { LogId, LogSize, MeterLog }
 import ./piece { Answer, PieceRequest, TurnNumber }
+import ./plan { PlanName }
+import ./tactics { Heard, Tactics }
 import ./tally { Patience, Tally }
 
 pub type Collector {
@@ -18,10 +20,15 @@ pub type Collector {
 
 type Collection {
   tally: Tally,
+  tactics: Tactics = Tactics(),
 
   // The latest turn, until it's answered.
   open_turn: TurnNumber? = none,
+
+  // What the hub has heard from the meter since that turn began.
   answer: Answer? = none,
+  heard: Heard = :nothing,
+  has_sounded: Bool = false,
 }
 
 // `gave_up` has how many of the log's bytes the hub is keeping for the next collection.
@@ -30,7 +37,12 @@ pub type Outcome = handed_over(MeterLog) | nothing_new | gave_up(LogSize)
 pub data Ending { outcome: Outcome, turns: Size, soundings: Size }
 
 // What the hub is to do in a turn.
-pub type Order = ask(PieceRequest) | send_receipt(LogId) | end(Ending)
+pub type Order =
+  | ask(PieceRequest)
+  | ask_for_sounding
+  | offer_maps
+  | send_receipt(LogId)
+  | end(Ending)
 
 pub fn Collector.new() -> Collector { Collector {} }
 
@@ -48,30 +60,55 @@ pub fn Collector.confirm(edit self, id: LogId) -> Bool {
 
 // Takes the first answer to the latest turn, and returns false for any other. The meter made that
 // one after the turn began, so it can't be about a log that the meter had only before.
-pub fn Collector.hear(edit self, take answer: Answer) -> Bool {
+pub fn Collector.hear(edit self, take answer: Answer, is_by_maps: Bool) -> Bool {
   edit collection = @collection else return false
   if collection.open_turn != answer.turn { return false }
   collection.open_turn = none
+  collection.heard = if is_by_maps {
+    :by_maps
+  } else {
+    :in_fallback(answer.piece?.bytes.size else 0)
+  }
+
   collection.answer = answer
   true
 }
 
-// Closes the latest turn, and decides on the next. Returns none if no collection is running.
-pub fn Collector.take_turn(edit self, turn: TurnNumber) -> Order? {
-  collection = try @collection.take()
+pub fn Collector.hear_sounding(edit self) {
+  if edit @collection is some(collection) { collection.has_sounded = true }
+}
+
+// Closes the latest turn, and decides on the next. `plan` is the name of the hub's plan for the
+// meter. Returns none if no collection is running.
+pub fn Collector.take_turn(edit self, turn: TurnNumber, plan: PlanName?) -> Order? {
+  var collection = try @collection.take()
   if collection.answer is some(answer) and @take_in(answer) is some(outcome) {
     return end(outcome, collection.tally)
   }
 
   held: LogSize = @download?.bytes.size else 0
-  tally = collection.tally.with_turn(held, is_sounding: false)
-    else return end(:gave_up(held), collection.tally)
-  @collection = Collection { tally, open_turn: turn }
-  if collection.answer?.piece is some(piece) and piece.id == @last_confirmed {
-    return :send_receipt(piece.id)
+  order = if collection.answer?.piece is some(piece) and piece.id == @last_confirmed {
+    collection.tactics = Tactics()
+    Order.send_receipt(piece.id)
+  } else {
+    collection.next_order(turn, held, plan)
   }
 
-  :ask(PieceRequest { turn, offset: held, plan: none, fallback_size: 512 })
+  tally = collection.tally.with_turn(held, is_sounding: order is :ask_for_sounding)
+    else return end(:gave_up(held), collection.tally)
+  @collection = Collection { tally, tactics: collection.tactics, open_turn: turn }
+  order
+}
+
+fn Collection.next_order(edit self, turn: TurnNumber, offset: LogSize, plan: PlanName?) -> Order {
+  move = @tactics.next_move(@heard, @has_sounded, has_plan: plan is not none)
+  fallback_size = @tactics.fallback_size
+  match move {
+    :ask_by_maps | :retry_by_maps => :ask(PieceRequest { turn, offset, plan, fallback_size })
+    :ask_in_fallback => :ask(PieceRequest { turn, offset, plan: none, fallback_size })
+    :ask_for_sounding => :ask_for_sounding
+    :offer_maps => :offer_maps
+  }
 }
 
 // Returns an outcome if this answer ends the collection.

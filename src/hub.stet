@@ -103,11 +103,14 @@ pub fn Hub.collect(edit self, meter: Address, patience: Patience = 40) {
 // Returns the next frame of the meter's collection, or how that ended. Give any answer to `receive`
 // first. Calling this without one is how the hub is told that none came.
 pub fn Hub.take_turn(edit self, meter: Address, start: Slot = 0) -> Turn fails NoCollection {
+  plan = @link(meter)?.plan?.name()
   edit collector = @collectors.get(meter) else fail NoCollection { meter }
-  order = collector.take_turn(@next_turn) else fail NoCollection { meter }
+  order = collector.take_turn(@next_turn, plan) else fail NoCollection { meter }
   @next_turn = @next_turn +% 1
   match take order {
     :ask(request) => :send(frame.in_fallback(meter, :piece_request, request.encode(), start))
+    :ask_for_sounding => :send(@ask_for_sounding(meter, start))
+    :offer_maps => :send(@offer(meter, start))
     :send_receipt(id) => :send(receipt(meter, id, start))
     :end(ending) => :ended(ending)
   }
@@ -229,6 +232,7 @@ fn Hub.receive_body<S: Iterator of Symbol>(edit self, edit signal: S, header: He
     }
     :sounding => {
       @links[header.meter] = read_sounding(edit signal, header, @margin)
+      if edit @collectors.get(header.meter) is some(collector) { collector.hear_sounding() }
       :sounded(header.meter)
     }
     :command | :offer | :sounding_request | :receipt | :piece_request => fail Refusal.not_for_us
@@ -261,7 +265,9 @@ fn Hub.read_payload<S: Iterator of Symbol>(self, edit signal: S, header: Header)
 fn Hub.accept_answer(edit self, header: Header, payload: [u8]) fails Refusal {
   answer = Answer.decode(payload) else fail :malformed(header.meter)
   edit collector = @collectors.get(header.meter) else fail :stale_answer(header.meter)
-  if not collector.hear(answer) { fail :stale_answer(header.meter) }
+  if not collector.hear(answer, is_by_maps: header.plan is not none) {
+    fail :stale_answer(header.meter)
+  }
 }
 
 fn read_sounding<S: Iterator of Symbol>(edit signal: S, header: Header, margin: Margin) -> Link

@@ -1,10 +1,11 @@
 // Collections of logs, through the package's public names.
-import mainslink { Ending, Hub, Meter, NoCollection }
+import mainslink { Ending, Hub, Meter, Mill, NoCollection }
+import random
 import ./site { Site, drawn, month }
 
 test "a log comes whole, whatever its size" {
   var site = Site()
-  log = drawn(1, each(0, 1, 127, 128, 129, 4075, 4076))
+  log = drawn(1, each(0, 1, 31, 32, 33, 32 + 4075, 32 + 4076))
   site.meter.keep(log)
   expect site.collect().outcome == :handed_over(log)
 }
@@ -85,4 +86,55 @@ test "a collection ends even if the meter keeps restarting with new logs" {
   }
 
   panic("the collection is still going")
+}
+
+test "a new meter's month takes one sounding, and its next log takes none" {
+  var site = Site()
+  site.meter.keep(month())
+  (first, first_time) = site.collect_timed()
+  expect first.outcome == :handed_over(month()) and first.soundings == 1 and first_time < 3s
+  expect site.meter.next_sounding == 1
+
+  site.confirm(month())
+  expect site.collect().outcome == :nothing_new
+
+  site.meter.keep(drawn(2, 470))
+  (second, second_time) = site.collect_timed()
+  expect second.outcome == :handed_over(drawn(2, 470)) and second.soundings == 0
+  expect second_time < 300ms
+}
+
+test "when a mill starts, the collection negotiates again" {
+  var site = Site()
+  site.negotiate()
+  site.meter.keep(month())
+  site.line.switch_on(:mill(Mill { khz: 63, decibels: 20 }))
+  (ending, time) = site.collect_timed()
+  expect ending.outcome == :handed_over(month()) and ending.soundings >= 1 and time < 5s
+  expect site.has_one_plan()
+}
+
+test "if every frame by maps is lost, the month comes in the fallback mode" {
+  var site = Site()
+  site.negotiate()
+  site.meter.keep(month())
+  site.losses = :by_maps
+  began = site.line.elapsed
+  site.hub.collect(7, patience: each(10, 40))
+  expect site.finish().outcome == :handed_over(month()) and site.line.elapsed - began < 40s
+}
+
+test "the month arrives within three collections at 2,500 m, or with one frame in five lost" {
+  (is_far, seed) = (each(true, false), each(1..=20))
+  var site = Site(if is_far { 2500 } else { 600 }, seed)
+  if not is_far { site.losses = :one_in_five(random.new(seed)) }
+  site.meter.keep(month())
+  for _ in 0..3 {
+    outcome = site.collect().outcome
+    if outcome is :gave_up(_) { continue }
+    expect outcome == :handed_over(month())
+    return
+  }
+
+  panic("all three gave up")
 }

@@ -4,7 +4,7 @@ import mainslink {
 }
 import random
 
-pub type Losses = nothing | everything | after(Duration)
+pub type Losses = nothing | everything | after(Duration) | by_maps | one_in_five(random.Rng)
 
 pub data Site {
   hub: Hub,
@@ -33,17 +33,29 @@ pub fn month() -> MeterLog { drawn(1, 14_100) }
 
 // A frame that's lost still takes its time on the line.
 fn Site.carry(edit self, take frame: Transmission) -> Recording? {
+  is_by_maps = frame.header.plan is not none
   heard = @line.carry(frame)
-  is_lost = match @losses {
+  is_lost = match edit @losses {
     :nothing => false
     :everything => true
     :after(time) => @line.elapsed > time
+    :by_maps => is_by_maps
+    :one_in_five(rng) => rng.below(5) == 0
   }
 
   if is_lost { none } else { heard }
 }
 
-pub fn Site.tell_meter(edit self, take frame: Transmission) {
+pub fn Site.negotiate(edit self) {
+  expect @hub.receive(@line.carry(@meter.sound(@line.slot))) == :sounded(@meter.address)
+  expect @meter.receive(@line.carry(@hub.offer(@meter.address, @line.slot))) == :maps_changed
+}
+
+pub fn Site.has_one_plan(self) -> Bool {
+  @meter.plan is some(plan) and plan.encode() == @hub.link(@meter.address)?.plan?.encode()
+}
+
+fn Site.tell_meter(edit self, take frame: Transmission) {
   expect frame.header.plan is none
   heard = @carry(frame) else return
   event = @meter.receive(heard) catch _ { return }
@@ -83,4 +95,11 @@ pub fn Site.confirm(edit self, log: MeterLog) {
 pub fn Site.fetch(edit self, log: MeterLog) {
   @meter.keep(log)
   expect @collect().outcome == :handed_over(log)
+}
+
+// Like `collect`, and also returns how long that took on the line.
+pub fn Site.collect_timed(edit self) -> (Ending, Duration) {
+  began = @line.elapsed
+  ending = @collect()
+  (ending, @line.elapsed - began)
 }
