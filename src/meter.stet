@@ -9,7 +9,7 @@ import ./header { Address, Header, PayloadSize, header_size, max_payload }
 import ./log { MeterLog, LogId, LogNumber, id_size }
 import ./mapped
 import ./offer { Offer, offer_size }
-import ./piece { PieceRequest, PieceSize, max_piece, request_size }
+import ./piece { PieceRequest, PieceSize, request_size }
 import ./plan { Plan, Room }
 import ./refusal { LogRefusal, Refusal, TooLong }
 import ./signal { heard }
@@ -132,7 +132,7 @@ pub fn Meter.answer(edit self, event: MeterEvent, start: Slot = 0) -> Transmissi
 
 fn Meter.send_piece(self, request: PieceRequest, start: Slot) -> Transmission {
   if @plan is some(plan) and plan.name() == request.plan {
-    frame.by_plan(@address, plan, @piece_for(request, max_piece), start, :piece)
+    frame.by_plan(@address, plan, @piece_for(request, piece.size_by(plan)), start, :piece)
   } else {
     frame.in_fallback(@address, :piece, @piece_for(request, request.fallback_size), start)
   }

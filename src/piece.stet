@@ -13,7 +13,7 @@ must not panic
 
 import ./header { max_payload }
 import ./log { LogId, LogSize }
-import ./plan { PlanName }
+import ./plan { Plan, PlanName }
 
 // The hub numbers its turns, so that an answer can say which one it's for.
 pub type TurnNumber = u32
@@ -22,12 +22,18 @@ pub const request_size = 10
 const turn_size = 4
 const bytes_start = 20
 
-pub const max_piece = max_payload - bytes_start
+const max_piece = max_payload - bytes_start
 
 pub type PieceSize = Int where 0 <= it <= max_piece
 
-// A meter that has the named plan sends as much as a frame holds, by that plan. Any other sends up
-// to `fallback_size` bytes in the fallback mode.
+// A piece by maps takes at most this many mains cycles, or 0.64 s. By a slow plan, a full frame
+// could take 5 s, and one wrong point would waste all of it.
+const most_cycles = 32
+
+pub fn size_by(plan: Plan) -> PieceSize { min(most_cycles * plan.bits_per_cycle() / 8, max_piece) }
+
+// A meter that has the named plan sends a piece by it. Any other sends up to `fallback_size` bytes
+// in the fallback mode.
 pub data PieceRequest {
   turn: TurnNumber,
   offset: LogSize,

@@ -138,3 +138,15 @@ test "the month arrives within three collections at 2,500 m, or with one frame i
 
   panic("all three gave up")
 }
+
+test "by a slow plan, no turn takes much longer than a sounding" {
+  var site = Site(2500)
+  site.negotiate()
+  expect site.has_one_plan()
+  site.meter.keep(month())
+  site.hub.collect(7)
+  for _ in 0..3 {
+    began = site.line.elapsed
+    expect site.take_turn() is none and 640ms < site.line.elapsed - began < 750ms
+  }
+}
