@@ -1,5 +1,5 @@
 // Collections of logs, through the package's public names.
-import mainslink { Ending, Hub, Meter, Mill, NoCollection }
+import mainslink { Ending, Hub, LogSize, Meter, MeterLog, Mill, NoCollection }
 import random
 import ./site { Site, drawn, month }
 
@@ -149,4 +149,94 @@ test "by a slow plan, no turn takes much longer than a sounding" {
     began = site.line.elapsed
     expect site.take_turn() is none and 640ms < site.line.elapsed - began < 750ms
   }
+}
+
+fn longest() -> MeterLog { drawn(1, 65_535) }
+
+// Returns how many bytes the hub has, when the line has died 1.5 s into the longest log.
+fn give_up_partway(edit site: Site) -> LogSize {
+  site.negotiate()
+  site.meter.keep(longest())
+  site.losses = :after(site.line.elapsed + 1.5s)
+  :gave_up(held) = site.collect().outcome else panic("the log takes longer than that")
+  expect 0 < held < 65_535
+  site.losses = :nothing
+  held
+}
+
+test "the next collection carries on from where one gave up" {
+  var site = Site()
+  held = give_up_partway(edit site)
+  site.answers.clear()
+  (ending, time) = site.collect_timed()
+  expect ending.outcome == :handed_over(longest()) and ending.soundings == 0 and time < 5s
+
+  // Each answer has 20 bytes before its piece.
+  expect site.answers.sum(answer => answer.header.size - 20) == 65_535 - held
+}
+
+test "a restarted meter's new log isn't mixed with its old one of the same number and size" {
+  var site = Site()
+  _ = give_up_partway(edit site)
+  site.meter = Meter(7, room: 3, first_sounding: site.meter.next_sounding)
+  site.fetch(drawn(1, each(65_535, 470, 0), seed: 2))
+}
+
+test "a new hub collects the log that the old one gave up on" {
+  var site = Site()
+  _ = give_up_partway(edit site)
+  site.hub = Hub(margin: 3)
+  expect site.collect().outcome == :handed_over(longest())
+}
+
+test "two meters' collections take turns, with a reading after each" {
+  var site = Site(), resting = Meter(8, room: 1, max_command: 0), logs = Map<u16, MeterLog>()
+  site.meter.keep(month())
+  resting.keep(drawn(1, 14_100, seed: 2))
+  site.hub.collect(7)
+  site.hub.collect(8)
+  while logs.size < 2 {
+    if not logs.has(site.meter.address) and site.take_turn() is some(ending) {
+      :handed_over(log) = ending.outcome else panic("nothing was lost")
+      logs[site.meter.address] = log
+    }
+
+    seven = if resting.address == 7 { resting } else { site.meter }
+    heard = site.line.carry(seven.send("1204.5 kWh", site.line.slot))
+    expect site.hub.receive(heard) is :reading(reading)
+      and reading.meter == 7
+      and reading.bytes == "1204.5 kWh".bytes
+    swap(edit site.meter, edit resting)
+  }
+
+  expect logs.get(7) == month() and logs.get(8) == drawn(1, 14_100, seed: 2)
+}
+
+test "commands and negotiations work between turns, and aren't counted as the collection's" {
+  var site = Site()
+  site.negotiate()
+  site.meter.keep(month())
+  site.hub.collect(7)
+  for _ in 0..4 {
+    expect site.take_turn() is none
+    expect site.meter.receive(site.line.carry(site.hub.send(7, "read"))) == :command("read".bytes)
+    site.negotiate()
+  }
+
+  expect site.finish() == Ending { outcome: :handed_over(month()), turns: 4, soundings: 0 }
+}
+
+test "a meter that doesn't have the hub's plan is offered it, with no new sounding" {
+  var site = Site()
+  expect site.hub.receive(site.line.carry(site.meter.sound())) == :sounded(7)
+  site.fetch(month())
+  expect site.meter.next_sounding == 1 and site.has_one_plan()
+}
+
+test "frames that are lost at random don't cost a sounding while the maps work" {
+  var site = Site()
+  site.negotiate()
+  site.losses = :one_in_five(random.new(each(1..=20)))
+  site.fetch(month())
+  expect site.meter.next_sounding == 1
 }

@@ -12,9 +12,9 @@ pub data Site {
   line: Line,
   losses: Losses = :nothing,
 
-  // The meter's answers that got through, and those that the hub is to hear in place of its next.
-  answers: List<Recording> = [],
-  substitutes: List<Recording> = [],
+  // The meter's answers so far, and those that the hub is to hear in place of its next.
+  answers: List<Transmission> = [],
+  substitutes: List<Transmission> = [],
 }
 
 pub fn Site.new(metres: u16 = 600, seed: Int = 1) -> Site {
@@ -59,9 +59,10 @@ fn Site.tell_meter(edit self, take frame: Transmission) {
   expect frame.header.plan is none
   heard = @carry(frame) else return
   event = @meter.receive(heard) catch _ { return }
-  answer = @carry(@meter.answer(event, @line.slot) else return) else return
+  answer = @meter.answer(event, @line.slot) else return
   @answers.push(answer)
-  _ = @hub.receive(if @substitutes.is_empty() { answer } else { @substitutes.remove(0) }) catch _ {}
+  sent = if @substitutes.is_empty() { answer } else { @substitutes.remove(0) }
+  _ = @hub.receive(@carry(sent) else return) catch _ {}
 }
 
 pub fn Site.take_turn(edit self) -> Ending? {
