@@ -1,0 +1,164 @@
+// Two meters' logs are collected while frames are lost, damaged, delayed or repeated, and both ends
+// restart.
+import mainslink { Hub, Meter, MeterLog, Recording, Symbol, Transmission }
+import ./site { drawn }
+
+// There are few of each, so that logs often share a number, a size or their contents.
+type Few = Int where 0 <= it <= 1
+type Length = Int where 0 <= it <= 3
+
+const sizes = [0, 12, 200, 4200]
+
+// Every frame is kept, so one that's lost can still turn up late.
+type Fate = arrives | lost | hit(u8, Symbol)
+
+type Step =
+  | give(Few, Few, Length, Few)
+  | turn(Few, Fate, Fate)
+  | good_turns(Few, Length)
+  | confirm(Few, Fate)
+  | replay(u8)
+  | forget(Few)
+  | restart_hub(Bool)
+  | restart_meter(Few, Bool)
+
+// A meter, and what its history allows.
+type House {
+  meter: Meter,
+  given: List<MeterLog> = [],
+  confirmed: List<MeterLog> = [],
+  held_in_this_collection: List<MeterLog> = [],
+  is_collecting: Bool = false,
+  last_handed_over: MeterLog? = none,
+  last_confirmed: MeterLog? = none,
+}
+
+type Village {
+  hub: Hub,
+  houses: [House; 2],
+  frames: List<Transmission> = [],
+  has_reused_turns: Bool = false,
+}
+
+// Every station hears the frame, and a meter's answer meets the second fate.
+fn Village.send(edit self, frame: Transmission, fate: Fate, answers_fate: Fate = :arrives) {
+  @frames.push(frame)
+  var symbols = (copy frame).list()
+  match fate {
+    :arrives => {}
+    :lost => return
+    :hit(at, noise) => symbols[Int(at) % symbols.size] = noise
+  }
+
+  _ = @hub.receive(Recording { symbols }) catch _ {}
+  for which in 0..2 {
+    if @houses[which].hear(Recording { symbols }) is some(answer) { @send(answer, answers_fate) }
+  }
+}
+
+fn House.hear(edit self, take heard: Recording) -> Transmission? {
+  before: MeterLog? = copy @meter.log()
+  event = @meter.receive(heard) catch _ {
+    expect @meter.log() == before
+    return none
+  }
+
+  if event is :log_released(number) {
+    expect before is some(log) and log.number == number and @confirmed.has(log)
+  } else {
+    expect @meter.log() == before
+  }
+
+  @meter.answer(event)
+}
+
+// Returns whether the collection is still going.
+fn Village.take_turn(edit self, which: Few, fate: Fate, answers_fate: Fate) -> Bool {
+  edit house = @houses[which]
+  if not house.is_collecting {
+    @hub.collect(house.meter.address, patience: 10)
+    house.is_collecting = true
+    house.held_in_this_collection = if house.meter.log() is some(log) { [log] } else { [] }
+  }
+
+  match @hub.take_turn(house.meter.address) {
+    :send(frame) => {
+      @send(frame, fate, answers_fate)
+      return true
+    }
+    :ended(ending) => if ending.outcome is :handed_over(log) {
+      expect house.given.has(log) and house.last_confirmed != log
+      expect @has_reused_turns or house.held_in_this_collection.has(log)
+      house.last_handed_over = log
+    }
+  }
+
+  house.is_collecting = false
+  false
+}
+
+fn House.be_forgotten(edit self) {
+  @is_collecting = false
+  @last_handed_over = none
+  @last_confirmed = none
+}
+
+fn Village.take_step(edit self, step: Step) {
+  match step {
+    :give(which, number, length, seed) => {
+      edit house = @houses[which]
+      log = drawn(u32(number), sizes[length], seed)
+      house.meter.keep(log) catch :has_a_log { return }
+      house.given.push(log)
+      house.held_in_this_collection.push(log)
+    }
+    :turn(which, fate, answers_fate) => _ = @take_turn(which, fate, answers_fate)
+    :good_turns(which, length) => for _ in 0..=2 * length {
+      if not @take_turn(which, :arrives, :arrives) { break }
+    }
+    :confirm(which, fate) => {
+      edit house = @houses[which]
+      log = house.last_handed_over else return
+      receipt = @hub.confirm(house.meter.address, log)
+      house.confirmed.push(log)
+      house.last_confirmed = log
+      @send(receipt, fate)
+    }
+    :replay(age) => if not @frames.is_empty() {
+      @send(@frames[@frames.size - 1 - Int(age) % @frames.size], :arrives)
+    }
+    :forget(which) => {
+      @hub.forget(@houses[which].meter.address)
+      @houses[which].be_forgotten()
+    }
+    :restart_hub(has_saved) => {
+      @hub = Hub(first_turn: if has_saved { @hub.next_turn } else { 0 })
+      if not has_saved { @has_reused_turns = true }
+      for edit house in @houses { house.be_forgotten() }
+    }
+    :restart_meter(which, has_saved) => {
+      edit meter = @houses[which].meter
+      meter = Meter(meter.address, meter.room, if has_saved { meter.next_sounding } else { 0 })
+    }
+  }
+}
+
+test "logs are right and kept until confirmed, and a quiet line then collects them" (
+  steps: [Step; 60],
+) {
+  var village = Village {
+    hub: Hub(),
+    houses: [House { meter: Meter(7, room: 3) }, House { meter: Meter(8, room: 1) }],
+  }
+
+  for step in steps { village.take_step(step) }
+
+  for which in 0..2 {
+    village.houses[which].is_collecting = false
+    while village.take_turn(which, :arrives, :arrives) {}
+    house = village.houses[which]
+    if house.meter.log() is some(log) {
+      expect house.last_handed_over == log and house.last_confirmed != log
+    }
+  }
+}
