@@ -10,7 +10,7 @@ type Length = Int where 0 <= it <= 3
 const sizes = [0, 12, 200, 4200]
 
 // Every frame is kept, so one that's lost can still turn up late.
-type Fate = arrives | lost | hit(u8, Symbol)
+type Fate = arrives | lost | hit(u8, Symbol) | overtaken_by(u8)
 
 type Step =
   | give(Few, Few, Length, Few)
@@ -19,7 +19,7 @@ type Step =
   | confirm(Few, Fate)
   | replay(u8)
   | forget(Few)
-  | restart_hub(Bool)
+  | restart_hub
   | restart_meter(Few, Bool)
 
 // A meter, and what its history allows.
@@ -37,7 +37,9 @@ type Village {
   hub: Hub,
   houses: [House; 2],
   frames: List<Transmission> = [],
-  has_reused_turns: Bool = false,
+
+  // Whether the hub's caller carries the number of its next turn across a restart.
+  saves_turns: Bool,
 }
 
 // Every station hears the frame, and a meter's answer meets the second fate.
@@ -48,12 +50,22 @@ fn Village.send(edit self, frame: Transmission, fate: Fate, answers_fate: Fate =
     :arrives => {}
     :lost => return
     :hit(at, noise) => symbols[Int(at) % symbols.size] = noise
+    :overtaken_by(age) => symbols = @earlier_like(frame, age).list()
   }
 
   _ = @hub.receive(Recording { symbols }) catch _ {}
   for which in 0..2 {
     if @houses[which].hear(Recording { symbols }) is some(answer) { @send(answer, answers_fate) }
   }
+}
+
+// Returns an earlier frame that went the same way, and so could be mistaken for this one.
+fn Village.earlier_like(self, frame: Transmission, age: u8) -> Transmission {
+  alike = @frames.filter(other => {
+    other.header.meter == frame.header.meter and other.header.kind == frame.header.kind
+  })
+
+  alike[alike.size - 1 - Int(age) % alike.size]
 }
 
 fn House.hear(edit self, take heard: Recording) -> Transmission? {
@@ -88,7 +100,7 @@ fn Village.take_turn(edit self, which: Few, fate: Fate, answers_fate: Fate) -> B
     }
     :ended(ending) => if ending.outcome is :handed_over(log) {
       expect house.given.has(log) and house.last_confirmed != log
-      expect @has_reused_turns or house.held_in_this_collection.has(log)
+      expect not @saves_turns or house.held_in_this_collection.has(log)
       house.last_handed_over = log
     }
   }
@@ -131,9 +143,8 @@ fn Village.take_step(edit self, step: Step) {
       @hub.forget(@houses[which].meter.address)
       @houses[which].be_forgotten()
     }
-    :restart_hub(has_saved) => {
-      @hub = Hub(first_turn: if has_saved { @hub.next_turn } else { 0 })
-      if not has_saved { @has_reused_turns = true }
+    :restart_hub => {
+      @hub = Hub(first_turn: if @saves_turns { @hub.next_turn } else { 0 })
       for edit house in @houses { house.be_forgotten() }
     }
     :restart_meter(which, has_saved) => {
@@ -144,11 +155,13 @@ fn Village.take_step(edit self, step: Step) {
 }
 
 test "logs are right and kept until confirmed, and a quiet line then collects them" (
-  steps: [Step; 60],
+  steps: [Step; 100],
+  saves_turns: Bool,
 ) {
   var village = Village {
     hub: Hub(),
     houses: [House { meter: Meter(7, room: 3) }, House { meter: Meter(8, room: 1) }],
+    saves_turns,
   }
 
   for step in steps { village.take_step(step) }
