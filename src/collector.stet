@@ -52,6 +52,9 @@ pub fn Collector.start(edit self, patience: Patience) {
 
 // Returns false unless this is the last log that was handed over.
 pub fn Collector.confirm(edit self, id: LogId) -> Bool {
+  claim result == (old @last_handed_over == id)
+  claim if result { @last_confirmed == id } else { identical(self, old self) }
+
   if @last_handed_over != id { return false }
   @last_confirmed = id
   if @download?.id == id { @download = none }
@@ -81,6 +84,15 @@ pub fn Collector.hear_sounding(edit self) {
 // Closes the latest turn, and decides on the next. `plan` is the name of the hub's plan for the
 // meter. Returns none if no collection is running.
 pub fn Collector.take_turn(edit self, turn: TurnNumber, plan: PlanName?) -> Order? {
+  claim (result is none) == (old @collection is none)
+  claim @last_confirmed == old @last_confirmed
+  claim if result is some(:send_receipt(id)) { @last_confirmed == id }
+  claim if result is some(:end(ending)) and ending.outcome is :handed_over(log) {
+    LogId.of(log) is some(id) and @last_handed_over == id and @last_confirmed != id
+  } else {
+    @last_handed_over == old @last_handed_over
+  }
+
   var collection = try @collection.take()
   if collection.answer is some(answer) and @take_in(answer) is some(outcome) {
     return end(outcome, collection.tally)

@@ -30,6 +30,17 @@ pub type Hub {
   claim every _, link in @links { link.margin == @margin }
   claim every method { @margin == old @margin }
 
+  // Only `confirm` makes a log confirmed, and only `take_turn` hands one over.
+  claim every pub method except [confirm, forget] {
+    every meter: Address { @last_confirmed(meter) == (old self).last_confirmed(meter) }
+  }
+
+  claim every pub method except [take_turn, forget] {
+    every meter: Address {
+      @last_handed_over(meter) == (old self).last_handed_over(meter)
+    }
+  }
+
 // After `sounded`, the meter is waiting for an offer. After `answered`, its collection is ready for
 // the next turn.
 pub type HubEvent = reading(Reading) | sounded(Address) | answered(Address)
@@ -40,6 +51,7 @@ pub data Reading { meter: Address, bytes: List<u8>, is_in_fallback: Bool }
 
 pub fn Hub.new(margin: Margin = 3, first_turn: TurnNumber = 0) -> Hub {
   claim result.margin == margin and result.next_turn == first_turn
+  claim every meter: Address { result.collector(meter) is none }
 
   Hub { margin, next_turn: first_turn, links: Map(), collectors: Map() }
 }
@@ -47,7 +59,20 @@ pub fn Hub.new(margin: Margin = 3, first_turn: TurnNumber = 0) -> Hub {
 // Returns what came of the meter's latest sounding.
 pub fn Hub.link(self, meter: Address) -> read Link? { @links.get(meter) }
 
+spec fn Hub.collector(self, meter: Address) -> Collector? { @collectors.get(meter) }
+
+spec fn Hub.last_handed_over(self, meter: Address) -> LogId? { @collector(meter)?.last_handed_over }
+
+spec fn Hub.last_confirmed(self, meter: Address) -> LogId? { @collector(meter)?.last_confirmed }
+
+spec fn Hub.has_same_collectors(self, before: Hub, but: Address) -> Bool {
+  every other: Address {
+    other == but or identical(@collector(other), before.collector(other))
+  }
+}
+
 pub fn Hub.forget(edit self, meter: Address) {
+  claim @collector(meter) is none and @has_same_collectors(old self, but: meter)
   claim @link(meter) is none
   claim every other: Address {
     other == meter or identical(@links.get(other), (old @links).get(other))
@@ -103,6 +128,24 @@ pub fn Hub.collect(edit self, meter: Address, patience: Patience = 40) {
 // Returns the next frame of the meter's collection, or how that ended. Give any answer to `receive`
 // first. Calling this without one is how the hub is told that none came.
 pub fn Hub.take_turn(edit self, meter: Address, start: Slot = 0) -> Turn fails NoCollection {
+  claim identical(@links, old @links) and @has_same_collectors(old self, but: meter)
+
+  // Its frames are in the fallback mode, and a receipt is only ever for the confirmed log.
+  claim if succeeds and result is :send(sent) {
+    sent.is_new(meter, sent.header.kind, start)
+      and sent.plan is none
+      and if sent.header.kind == :receipt {
+        @last_confirmed(meter) is some(id) and sent.payload() == id.encode()
+      }
+  }
+
+  // That log is never handed over again.
+  claim if succeeds and result is :ended(ending) and ending.outcome is :handed_over(log) {
+    LogId.of(log) is some(id) and @last_handed_over(meter) == id and @last_confirmed(meter) != id
+  } else {
+    @last_handed_over(meter) == (old self).last_handed_over(meter)
+  }
+
   plan = @link(meter)?.plan?.name()
   edit collector = @collectors.get(meter) else fail NoCollection { meter }
   order = collector.take_turn(@next_turn, plan) else fail NoCollection { meter }
@@ -120,6 +163,17 @@ pub fn Hub.take_turn(edit self, meter: Address, start: Slot = 0) -> Turn fails N
 // If that's lost, the next collection sends it again.
 pub fn Hub.confirm(edit self, meter: Address, log: MeterLog, start: Slot = 0) -> Transmission
     fails NotHandedOver {
+  claim succeeds == (LogId.of(log) is some(id) and (old self).last_handed_over(meter) == id)
+  claim identical(@links, old @links) and @has_same_collectors(old self, but: meter)
+  claim if fails { identical(@collector(meter), (old self).collector(meter)) }
+  claim if succeeds {
+    LogId.of(log) is some(id)
+      and @last_confirmed(meter) == id
+      and result.is_new(meter, :receipt, start)
+      and result.plan is none
+      and result.payload() == id.encode()
+  }
+
   id = LogId.of(log) else fail NotHandedOver { meter }
   edit collector = @collectors.get(meter) else fail NotHandedOver { meter }
   if not collector.confirm(id) { fail NotHandedOver { meter } }

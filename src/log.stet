@@ -17,6 +17,13 @@ pub data LogId { number: LogNumber, size: LogSize, checksum: u64 }
 
 // Returns none if the log is too long for a meter to hold.
 pub fn LogId.of(log: MeterLog) -> LogId? {
+  claim (result is none) == (log.bytes.size > 65_535)
+  claim if result is some(id) {
+    id.number == log.number
+      and id.size == log.bytes.size
+      and id.checksum == crc.crc64_of(0, log.bytes)
+  }
+
   size = try LogSize.of(log.bytes.size)
   LogId { number: log.number, size, checksum: crc.crc64(0, log.bytes) }
 }
@@ -33,6 +40,8 @@ pub fn LogId.encode(self) -> [u8; id_size] {
 }
 
 pub fn LogId.decode(bytes: [u8]) -> LogId? {
+  claim every id: LogId { (result == id) == (bytes == id.encode()) }
+
   if bytes.size != id_size { return none }
   LogId { number: bytes.load_le32(0), size: bytes.load_le16(4), checksum: bytes.load_le64(6) }
 }

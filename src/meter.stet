@@ -43,8 +43,12 @@ pub type Meter {
     @plan is none or (identical(@plan, old @plan) and @latest_sounding == old @latest_sounding)
   }
 
+  // Only `keep` brings a log in, and only `receive` lets one go.
+  claim every pub method except [keep, receive] { identical(@held, old @held) }
+
 // The id is worked out once, and not for each frame that needs it.
 type HeldLog { log: MeterLog, id: LogId } where log.bytes.size == id.size
+  claim LogId.of(@log) == @id
 
 pub type MeterEvent =
   | command(List<u8>)
@@ -61,13 +65,16 @@ pub fn Meter.new(
 ) -> Meter {
   claim result.address == address and result.room == room and result.plan is none
   claim result.next_sounding == first_sounding and result.latest_sounding is none
-  claim result.max_command == max_command
+  claim result.max_command == max_command and result.log() is none
 
   Meter { address, room, max_command, next_sounding: first_sounding }
 }
 
 // Gives the meter a log, which it keeps until it hears the hub's receipt for it.
 pub fn Meter.keep(edit self, take log: MeterLog) fails LogRefusal {
+  claim succeeds == ((old self).log() is none and (old log).bytes.size <= 65_535)
+  claim if succeeds { @log() == old log } else { identical(self, old self) }
+
   id = LogId.of(log) else fail :log_too_long
   if @held is not none { fail :has_a_log }
   @held = HeldLog { log, id }
@@ -151,6 +158,19 @@ pub fn Meter.receive<S: Iterator of Symbol>(edit self, take signal: S) -> MeterE
     fails Refusal | S.Failure {
   claim if fails or result is not :maps_changed | :log_released(_) { identical(self, old self) }
   claim @latest_sounding == old @latest_sounding and @next_sounding == old @next_sounding
+
+  // Whatever the signal, it keeps its log unless it reads a receipt for that very log.
+  claim if succeeds and result is :log_released(number) {
+    last frame.read_header returned header
+      and header.kind == :receipt
+      and last frame.read_in_fallback returned receipt
+      and (old self).is_released_by(receipt)
+      and (old self).log()?.number == number
+      and @log() is none
+      and identical(@plan, old @plan)
+  } else {
+    identical(@held, old @held)
+  }
 
   // Whatever the signal, a meter accepts only the hub's frames to it, in the fallback mode.
   claim never uses mapped.receive
@@ -315,6 +335,13 @@ fn Meter.accept_offer(edit self, payload: [u8]) fails Refusal {
 }
 
 fn Meter.accept_receipt(edit self, payload: [u8]) -> LogNumber fails Refusal {
+  claim succeeds == (old self).is_released_by(payload)
+  claim if succeeds {
+    @held is none and (old self).log()?.number == result
+  } else {
+    identical(@held, old @held)
+  }
+
   id = LogId.decode(payload) else fail :malformed(@address)
   if @held?.id != id { fail :stale_receipt }
   @held = none
