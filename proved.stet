@@ -1,6 +1,9 @@
 // This file is only here for its proofs, and the package's users can't import it.
 
-import ./mainslink { Hub, HubEvent, Meter, MeterEvent, Refusal, Slot, Symbol, Transmission, slots }
+import ./mainslink {
+  Address, Ending, Hub, HubEvent, Meter, MeterEvent, Patience, Refusal, Slot, Symbol, Transmission,
+  slots,
+}
 import ./src/frame { most_symbols }
 import ./src/loading { is_safe }
 import ./src/signal { heard }
@@ -109,4 +112,29 @@ pub fn negotiate(edit hub: Hub, edit meter: Meter, sounding_start: Slot, offer_s
 // Whatever either end has lost or forgotten, the hub can read what's sent in the fallback mode.
 pub proof fn fallback_needs_no_agreement(hub: Hub, meter: Meter, reading: List<u8>, start: Slot) {
   claim if meter.send_in_fallback(reading, start) returns sent { hub.can_read(sent) }
+}
+
+// Every collection comes to an ending, whatever the hub hears, however often it listens in a turn.
+pub fn collect_hearing_anything(
+  edit hub: Hub,
+  meter: Address,
+  patience: Patience,
+  frames_per_turn: Size,
+) -> Ending {
+  claim terminates
+  claim succeeds
+
+  hub.collect(meter, patience)
+  loop {
+    invariant hub.turns_left(meter) is not none
+    decreases hub.turns_left(meter) else 0
+
+    if hub.take_turn(meter) is :ended(ending) { return ending }
+    spec left = hub.turns_left(meter)
+    for _ in 0..frames_per_turn {
+      invariant hub.turns_left(meter) == left
+
+      _ = hub.receive(Driver {}) catch _ {}
+    }
+  }
 }

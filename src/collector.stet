@@ -46,6 +46,8 @@ pub type Order =
 
 pub fn Collector.new() -> Collector { Collector {} }
 
+pub spec fn Collector.turns_left(self) -> Int? { (try @collection).tally.turns_left() }
+
 pub fn Collector.start(edit self, patience: Patience) {
   @collection = Collection { tally: Tally(patience) }
 }
@@ -85,6 +87,12 @@ pub fn Collector.hear_sounding(edit self) {
 // meter. Returns none if no collection is running.
 pub fn Collector.take_turn(edit self, turn: TurnNumber, plan: PlanName?) -> Order? {
   claim (result is none) == (old @collection is none)
+  claim if result is none or result is some(:end(_)) {
+    @collection is none
+  } else {
+    @turns_left() is some(left) and (old self).turns_left() == left + 1
+  }
+
   claim @last_confirmed == old @last_confirmed
   claim if result is some(:send_receipt(id)) { @last_confirmed == id }
   claim if result is some(:end(ending)) and ending.outcome is :handed_over(log) {

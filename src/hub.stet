@@ -30,6 +30,11 @@ pub type Hub {
   claim every _, link in @links { link.margin == @margin }
   claim every method { @margin == old @margin }
 
+  // Nothing that's heard or confirmed gives a collection more turns.
+  claim every pub method except [collect, take_turn, forget] {
+    every meter: Address { @turns_left(meter) == (old self).turns_left(meter) }
+  }
+
   // Only `confirm` makes a log confirmed, and only `take_turn` hands one over.
   claim every pub method except [confirm, forget] {
     every meter: Address { @last_confirmed(meter) == (old self).last_confirmed(meter) }
@@ -64,6 +69,9 @@ spec fn Hub.collector(self, meter: Address) -> Collector? { @collectors.get(mete
 spec fn Hub.last_handed_over(self, meter: Address) -> LogId? { @collector(meter)?.last_handed_over }
 
 spec fn Hub.last_confirmed(self, meter: Address) -> LogId? { @collector(meter)?.last_confirmed }
+
+// A bound on the turns that a meter's collection has left, or none if none is running.
+pub spec fn Hub.turns_left(self, meter: Address) -> Int? { (try @collector(meter)).turns_left() }
 
 spec fn Hub.has_same_collectors(self, before: Hub, but: Address) -> Bool {
   every other: Address {
@@ -122,6 +130,9 @@ pub fn Hub.send(self, meter: Address, command: [u8], start: Slot = 0) -> Transmi
 // Starts a collection of the meter's log, in place of any that's running. It gives up after
 // `patience` turns in a row that bring no more of the log.
 pub fn Hub.collect(edit self, meter: Address, patience: Patience = 40) {
+  claim @turns_left(meter) is not none
+  claim identical(@links, old @links) and @has_same_collectors(old self, but: meter)
+
   @collectors.get_or_insert(meter, Collector()).start(patience)
 }
 
@@ -129,6 +140,14 @@ pub fn Hub.collect(edit self, meter: Address, patience: Patience = 40) {
 // first. Calling this without one is how the hub is told that none came.
 pub fn Hub.take_turn(edit self, meter: Address, start: Slot = 0) -> Turn fails NoCollection {
   claim identical(@links, old @links) and @has_same_collectors(old self, but: meter)
+
+  // Each turn ends the collection, or uses up one of the turns that it has left.
+  claim fails == ((old self).turns_left(meter) is none)
+  claim if succeeds and result is :send(_) {
+    @turns_left(meter) is some(left) and left >= 0 and (old self).turns_left(meter) == left + 1
+  } else {
+    @turns_left(meter) is none
+  }
 
   // Its frames are in the fallback mode, and a receipt is only ever for the confirmed log.
   claim if succeeds and result is :send(sent) {

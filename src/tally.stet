@@ -28,9 +28,24 @@ pub type Tally {
 
 pub fn Tally.new(patience: Patience) -> Tally { Tally { patience } }
 
+// A bound on the turns to come, however the hub's bytes grow and shrink.
+pub spec fn Tally.turns_left(self) -> Int {
+  claim result >= 0
+
+  most_patience * (max_log + 1) * most_patience - @turns
+}
+
 // Returns the tally with one more turn, or none if it's time to give up. `held` is how many bytes
 // the hub has now.
 pub fn Tally.with_turn(self, held: LogSize, is_sounding: Bool) -> Tally? {
+  claim if result is some(next) { 0 <= next.turns_left() == @turns_left() - 1 }
+
+  // It goes on if the last turn brought more, and otherwise until it has been patient enough.
+  claim if held > @held { result is some(next) and next.idle_turns == 1 }
+  claim if held == @held {
+    if @idle_turns < @patience { result?.idle_turns == @idle_turns + 1 } else { result is none }
+  }
+
   idle_turns = if held > @held { 0 } else { @idle_turns }
   fresh_starts = @fresh_starts + if held < @held { 1 } else { 0 }
   if idle_turns == @patience or fresh_starts == @patience { return none }
