@@ -48,6 +48,16 @@ pub fn Collector.new() -> Collector { Collector {} }
 
 pub spec fn Collector.turns_left(self) -> Int? { (try @collection).tally.turns_left() }
 
+pub spec fn Collector.open_turn(self) -> TurnNumber? { @collection?.open_turn }
+
+pub spec fn Collector.answer(self) -> Answer? { @collection?.answer }
+
+// Whether all the bytes that it holds under that log's id are that log's own, in their own places.
+pub spec fn Collector.agrees_with(self, log: MeterLog) -> Bool {
+  (if @download is some(download) { download.agrees_with(log) })
+    and if @answer() is some(answer) { answer.agrees_with(log) }
+}
+
 pub fn Collector.start(edit self, patience: Patience) {
   @collection = Collection { tally: Tally(patience) }
 }
@@ -91,6 +101,18 @@ pub fn Collector.take_turn(edit self, turn: TurnNumber, plan: PlanName?) -> Orde
     @collection is none
   } else {
     @turns_left() is some(left) and (old self).turns_left() == left + 1
+  }
+
+  claim @answer() is none and (@collection is none or @open_turn() == turn)
+  claim if result is some(:ask(request)) { request.turn == turn }
+  claim every log: MeterLog {
+    if (old self).agrees_with(log) { @agrees_with(log) }
+  }
+
+  claim if result is some(:end(ending)) and ending.outcome is :handed_over(handed) {
+    (old self).answer()?.piece?.id == LogId.of(handed) and every log: MeterLog {
+      if (old self).agrees_with(log) and LogId.of(log) == LogId.of(handed) { handed == log }
+    }
   }
 
   claim @last_confirmed == old @last_confirmed

@@ -11,7 +11,7 @@ import ./link { Link }
 import ./loading { Margin }
 import ./log { LogId, MeterLog }
 import ./offer { Offer }
-import ./piece { Answer, TurnNumber }
+import ./piece { Answer, PieceRequest, TurnNumber }
 import ./plan { Plan, Room }
 import ./refusal { NoCollection, NotHandedOver, Refusal, TooLong }
 import ./signal { heard }
@@ -34,6 +34,15 @@ pub type Hub {
   claim every pub method except [collect, take_turn, forget] {
     every meter: Address { @turns_left(meter) == (old self).turns_left(meter) }
   }
+
+  // Bytes only come in by `receive`, and are never moved or put under another log's id.
+  claim every pub method except [receive] {
+    every meter: Address, log: MeterLog {
+      if (old self).agrees_with(meter, log) { @agrees_with(meter, log) }
+    }
+  }
+
+  claim every pub method except [take_turn] { @next_turn == old @next_turn }
 
   // Only `confirm` makes a log confirmed, and only `take_turn` hands one over.
   claim every pub method except [confirm, forget] {
@@ -72,6 +81,15 @@ spec fn Hub.last_confirmed(self, meter: Address) -> LogId? { @collector(meter)?.
 
 // A bound on the turns that a meter's collection has left, or none if none is running.
 pub spec fn Hub.turns_left(self, meter: Address) -> Int? { (try @collector(meter)).turns_left() }
+
+// The number that an answer has to have, and the answer that the hub has taken in this turn.
+spec fn Hub.open_turn(self, meter: Address) -> TurnNumber? { (try @collector(meter)).open_turn() }
+
+spec fn Hub.answer(self, meter: Address) -> Answer? { (try @collector(meter)).answer() }
+
+spec fn Hub.agrees_with(self, meter: Address, log: MeterLog) -> Bool {
+  if @collector(meter) is some(collector) { collector.agrees_with(log) }
+}
 
 spec fn Hub.has_same_collectors(self, before: Hub, but: Address) -> Bool {
   every other: Address {
@@ -158,7 +176,27 @@ pub fn Hub.take_turn(edit self, meter: Address, start: Slot = 0) -> Turn fails N
       }
   }
 
-  // That log is never handed over again.
+  // Each turn has a new number, and begins with no answer.
+  claim if succeeds {
+    @next_turn == (old @next_turn + 1) % (1 << 32) and @answer(meter) is none
+  }
+
+  claim if succeeds and result is :send(sent) {
+    @open_turn(meter) == old @next_turn
+      and if sent.header.kind == :piece_request {
+        PieceRequest.decode(sent.payload())?.turn == old @next_turn
+      }
+  }
+
+  // A log that's handed over is the one that the latest turn's answer named. If the pieces with its
+  // id were from one log, it's that log, byte for byte.
+  claim if succeeds and result is :ended(ending) and ending.outcome is :handed_over(handed) {
+    (old self).answer(meter)?.piece?.id == LogId.of(handed) and every log: MeterLog {
+      if (old self).agrees_with(meter, log) and LogId.of(log) == LogId.of(handed) { handed == log }
+    }
+  }
+
+  // The confirmed log is never handed over again.
   claim if succeeds and result is :ended(ending) and ending.outcome is :handed_over(log) {
     LogId.of(log) is some(id) and @last_handed_over(meter) == id and @last_confirmed(meter) != id
   } else {
@@ -233,7 +271,28 @@ pub fn Hub.receive<S: Iterator of Symbol>(edit self, take signal: S) -> HubEvent
       and reading.bytes == payload
   }
 
-  // If it names a plan, that checksum covered the whole of the hub's own plan for that meter.
+  // So is an answer, and it's only taken if it's for the latest turn of that meter's collection.
+  claim if succeeds and result is :answered(meter) {
+    last frame.read_header returned header
+      and header.kind == :piece
+      and header.meter == meter
+      and last frame.checked_payload(header, _, _) returned payload
+      and Answer.decode(payload) is some(answer)
+      and answer.turn == (old self).open_turn(meter)
+      and @answer(meter) == answer
+      and @has_same_collectors(old self, but: meter)
+  }
+
+  claim every meter: Address, log: MeterLog {
+    is_true = if succeeds and result == :answered(meter) {
+      @answer(meter) is some(answer) and answer.agrees_with(log)
+    }
+
+    if (old self).agrees_with(meter, log) and is_true { @agrees_with(meter, log) }
+  }
+
+  // If a reading names a plan, that checksum covered the whole of the hub's own plan for that
+  // meter.
   claim if succeeds and result is :reading(reading) and not reading.is_in_fallback {
     @link(reading.meter) is some(link)
       and link.plan is some(plan)

@@ -5,11 +5,11 @@ must not panic
 
 import ./band { Slot, Symbol }
 import ./frame { Transmission }
-import ./header { Address, Header, PayloadSize, header_size, max_payload }
+import ./header { Address, Header, Kind, PayloadSize, header_size, max_payload }
 import ./log { MeterLog, LogId, LogNumber, id_size }
 import ./mapped
 import ./offer { Offer, offer_size }
-import ./piece { PieceRequest, PieceSize, request_size }
+import ./piece { Answer, PieceRequest, PieceSize, request_size }
 import ./plan { Plan, Room }
 import ./refusal { LogRefusal, Refusal, TooLong }
 import ./signal { heard }
@@ -130,6 +130,23 @@ pub fn Meter.sound(edit self, start: Slot = 0) -> Transmission {
 // Makes the frame that the hub is waiting for after this event, if there is one. That may be a
 // sounding, so save `next_sounding` before it's sent.
 pub fn Meter.answer(edit self, event: MeterEvent, start: Slot = 0) -> Transmission? {
+  // A piece is from the log that the meter has now, and says which turn it answers.
+  claim if event is :piece_wanted(request) {
+    identical(self, old self)
+      and result is some(sent)
+      and sent.is_new(@address, :piece, start)
+      and (sent.plan is none or identical(sent.plan, @plan))
+      and Answer.decode(sent.payload()) is some(answer)
+      and answer.turn == request.turn
+      and if @log() is some(log) {
+        answer.piece is some(piece) and piece.is_from(log)
+      } else {
+        answer.piece is none
+      }
+  } else {
+    result?.header.kind == if event is :sounding_wanted { some(Kind.sounding) } else { none }
+  }
+
   match event {
     :sounding_wanted => @sound(start)
     :piece_wanted(request) => @send_piece(request, start)

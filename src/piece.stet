@@ -12,7 +12,7 @@
 must not panic
 
 import ./header { max_payload }
-import ./log { LogId, LogSize }
+import ./log { LogId, LogSize, MeterLog }
 import ./plan { Plan, PlanName }
 
 // The hub numbers its turns, so that an answer can say which one it's for.
@@ -62,8 +62,16 @@ pub fn PieceRequest.decode(bytes: [u8]) -> PieceRequest? {
 
 pub data Piece { id: LogId, offset: LogSize, bytes: List<u8> } where offset + bytes.size <= id.size
 
+pub spec fn Piece.is_from(self, log: MeterLog) -> Bool {
+  LogId.of(log) == @id and log.bytes.slice(@offset, @offset + @bytes.size) == @bytes
+}
+
 // The piece is none if the meter has no log.
 pub data Answer { turn: TurnNumber, piece: Piece? }
+
+pub spec fn Answer.agrees_with(self, log: MeterLog) -> Bool {
+  if @piece is some(piece) and piece.id == LogId.of(log) { piece.is_from(log) }
+}
 
 pub fn encode_no_log(turn: TurnNumber) -> [u8; turn_size] { turn.le_bytes() }
 
