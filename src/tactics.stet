@@ -25,7 +25,8 @@ const shortest_piece = 16
 const longest_piece = 512
 
 // If a sounding doesn't mend the maps, this many bytes come in the fallback mode before the next.
-// Each later pause is eight times as long, so a hopeless line isn't sounded again and again.
+// Each later pause is eight times as long, so a hopeless line isn't sounded again and again. A
+// sounding that's lost says nothing against maps, so that only doubles it.
 const first_pause = 512
 
 pub type Tactics {
@@ -43,13 +44,12 @@ pub fn Tactics.new() -> Tactics { Tactics {} }
 pub fn Tactics.next_move(edit self, heard: Heard, has_sounded: Bool, has_plan: Bool) -> Move {
   @learn_from(heard)
   if has_sounded { @failed_rounds = 0 }
-
-  move = @move_after(heard, has_sounded, has_plan)
-  if move == :ask_for_sounding {
+  if @last_move == :ask_for_sounding {
     @pause_left = @next_pause
-    @next_pause = min(8 * @next_pause, max_log)
+    @next_pause = min(@next_pause * if has_sounded { 8 } else { 2 }, max_log)
   }
 
+  move = @move_after(heard, has_sounded, has_plan)
   @last_move = move
   move
 }

@@ -48,10 +48,13 @@ test "a meter that lacks the hub's plan is offered it" {
   expect moves_after(edit tactics, [:in_fallback(32), :nothing]) == [:offer_maps, :ask_by_maps]
 }
 
-test "a line that's too poor for a plan is sounded less and less often" {
+// Returns how much of the longest log has come at each request for a sounding, if none gives a
+// plan.
+fn soundings_with_no_plan(are_heard: Bool) -> List<Int> {
   var tactics = Tactics(), heard = Heard.nothing, fetched = 0, sounded_at = List<Int>()
   while fetched < max_log {
-    if tactics.next_move(heard, heard is :nothing, has_plan: false) == :ask_for_sounding {
+    has_sounded = are_heard and heard is :nothing
+    if tactics.next_move(heard, has_sounded, has_plan: false) == :ask_for_sounding {
       sounded_at.push(fetched)
       heard = :nothing
     } else {
@@ -60,5 +63,13 @@ test "a line that's too poor for a plan is sounded less and less often" {
     }
   }
 
-  expect sounded_at == [512, 1024, 5120, 37_888]
+  sounded_at
+}
+
+test "a line that's too poor for a plan is sounded less and less often" {
+  expect soundings_with_no_plan(are_heard: true) == [512, 1024, 5120, 37_888]
+}
+
+test "a sounding that's lost is asked for again sooner" {
+  expect soundings_with_no_plan(are_heard: false) == [512, 1024, 2048, 4096, 8192, 16_384, 32_768]
 }
