@@ -1,5 +1,7 @@
 // A day in the life of one meter, 600 m from the hub, past a rice mill and a tea shop's dimmer.
-import mainslink { Dimmer, Hub, Line, Meter, Mill, Plan, carriers, slots }
+import mainslink {
+  Dimmer, Ending, Hub, Line, Meter, MeterLog, Mill, Plan, Transmission, carriers, slots,
+}
 
 type Village { hub: Hub, meter: Meter, line: Line }
 
@@ -14,10 +16,13 @@ fn Village.negotiate(edit self) {
   }
 }
 
+fn days_readings() -> Text {
+  List.filled_by(48, half_hour => "{half_hour},{120_450 + 37 * half_hour}\n").join("")
+}
+
 // Sends a day of half-hourly readings, and returns whether they arrived.
 fn Village.report(edit self) -> Bool {
-  log = List.filled_by(48, half_hour => "{half_hour},{120_450 + 37 * half_hour}\n").join("")
-  frame = @meter.send(log, @line.slot)
+  frame = @meter.send(days_readings(), @line.slot)
   began = @line.elapsed
   event = @hub.receive(@line.carry(frame)) catch refusal {
     Console.print("  Refused: {refusal}.")
@@ -31,6 +36,40 @@ fn Village.report(edit self) -> Bool {
   )
   true
 }
+
+// Carries one of the hub's frames, and any answer. The hub finds out for itself if either is lost.
+fn Village.exchange(edit self, take frame: Transmission) {
+  event = @meter.receive(@line.carry(frame)) catch _ { return }
+  if event is :log_released(number) { Console.print("  The meter has let log {number} go.") }
+  answer = @meter.answer(event, @line.slot) else return
+  _ = @hub.receive(@line.carry(answer)) catch _ {}
+}
+
+fn Village.collect(edit self) {
+  began = @line.elapsed
+  @hub.collect(@meter.address)
+  loop {
+    match @hub.take_turn(@meter.address, @line.slot) {
+      :send(frame) => @exchange(frame)
+      :ended(ending) => return @settle(ending, @line.elapsed - began)
+    }
+  }
+}
+
+fn Village.settle(edit self, ending: Ending, time: Duration) {
+  turns = ending.turns.with_noun("turn", "turns")
+  effort = "{turns}, {ending.soundings.with_noun("sounding", "soundings")} and {time.ms()} ms"
+  match ending.outcome {
+    :handed_over(log) => {
+      Console.print("  Log {log.number} has {log.bytes.size} bytes, and took {effort}.")
+      @exchange(@hub.confirm(@meter.address, log, @line.slot))
+    }
+    :nothing_new => Console.print("  There's nothing new, after {effort}.")
+    :gave_up(held) => Console.print("  The hub gave up with {held} bytes, after {effort}.")
+  }
+}
+
+fn month(number: u32) -> MeterLog { MeterLog { number, bytes: days_readings().repeat(30).bytes } }
 
 fn draw(plan: Plan) {
   Console.print("\n  slot map  31 kHz{" ".repeat(carriers - 12)}94 kHz")
@@ -96,4 +135,16 @@ fn main() {
 
   Console.print("\nWhat a meter's memory is worth on this line:")
   compare_rooms(village.line)
+
+  Console.print("\nThe month ends, and the hub collects the meter's log.")
+  village.meter.keep(month(1))
+  village.collect()
+
+  Console.print("By the end of the next, a third mill has spoiled the maps.")
+  village.line.switch_on(:mill(Mill { khz: 75, decibels: 20 }))
+  village.meter.keep(month(2))
+  village.collect()
+
+  Console.print("The hub asks once more.")
+  village.collect()
 }
