@@ -49,11 +49,13 @@
 - The hub answers any meter's sounding, and keeps what it learns until `forget`. It saves nothing
   across a restart.
 - A meter's slots are counted from its own mains, so it may be on any phase.
-- A collection also gives up if the meter's log changes under it as many times as the limit on idle
-  turns. Otherwise a meter that kept restarting with new logs could keep it going forever.
+- A collection also gives up if it has had to throw its bytes away and start afresh as many times as
+  its limit on idle turns. Otherwise a meter that kept restarting with new logs could keep it going
+  forever.
 - An ending counts the soundings that its collection asked for, even those that were lost.
 - After sending a receipt again, a collection asks the meter what it has. So it finds nothing new
   only once the meter has let the log go, and it collects the next log if the meter has one by then.
 - Starting a collection for a meter that's in one begins the counts again, and keeps the bytes.
 - The last log that was handed over may be confirmed more than once, to get another receipt.
-- A meter refuses a receipt for a log that it doesn't have, even one that it has just let go.
+- A meter refuses a receipt for a log that it doesn't have as `:stale_receipt`, even if it has just
+  let that log go.

@@ -3,6 +3,7 @@ A power-line link for reading meters over a village's mains. Mills add noise at 
 frequencies, and dimmers at particular moments of the mains cycle. The hub measures each of 64
 carriers in each of the cycle's 16 slots, and gives the meter maps of how many bits each can safely
 hold. Similar maps are merged to fit the meter's memory, and a slow fallback mode needs no map at all.
+On top of that, the hub can collect a meter's log whole, whatever the line does.
 
 ## Using it
 Add the package with `stet add DIR village/mainslink`, where DIR is this folder.
@@ -31,19 +32,21 @@ fn main() {
 }
 ```
 
-`stet run demo/main.stet` follows a meter through a new mill and a power cut, and draws its maps:
+`stet run demo/main.stet` follows a meter through a new mill, a power cut and two months' logs, and
+draws its maps:
 
       slot map  31 kHz                                                    94 kHz
          2   0  9899888752...2468888888888888888888788887877777777642.2466667666
          3   1  ..........................11.1.1.11.11111111111211111.1221122222
          4   2  2233333332..12344443344444444444444444444444444445442.2344445454
 
-At the end of the demo, the line carries 6.4 kbit/s in the fallback mode, 30 with one map, 231 with
+After the power cut, the line carries 6.4 kbit/s in the fallback mode, 30 with one map, 231 with
 three and 247 with sixteen. A map takes 32 bytes, and a meter's set of them, its *plan*, 16 more.
 
 The package does no input or output. Sending returns an iterator of symbols, to be put on the wire
 from the slot `start`, and `receive` takes any iterator of one frame's symbols. So a modem's driver
-can stand in for `Line`. The caller decides who speaks when, and what to do next:
+can stand in for `Line`. Outside a collection, the caller decides who speaks when, and what to do
+next:
 
 | When | Do this |
 |-|-|
@@ -57,6 +60,70 @@ can stand in for `Line`. The caller decides who speaks when, and what to do next
 `hub.send` carries your own bytes to a meter, and `meter.send_in_fallback` sends a reading that
 doesn't depend on any map. Each file in src/ describes its part of the wire format, and NOTES.md has
 the decisions that SPEC.md left open.
+
+### Collecting a log
+A meter keeps one log, of up to 65,535 bytes, until the hub's caller has stored it. The package splits
+it into pieces, asks again for what's lost, negotiates, and turns to the fallback mode if it has to.
+You only carry the frames.
+
+```stet
+import village/mainslink { Ending, Hub, Line, Meter, MeterLog }
+
+fn collect(edit hub: Hub, edit meter: Meter, edit line: Line) -> Ending {
+  hub.collect(meter.address)
+  loop {
+    // If no answer came, taking the next turn tells the hub so. A refused frame needs nothing more.
+    frame = match hub.take_turn(meter.address, line.slot) {
+      :send(next) => next
+      :ended(ending) => return ending
+    }
+
+    event = meter.receive(line.carry(frame)) catch _ { continue }
+    answer = meter.answer(event, line.slot) else continue
+
+    // The answer may be a sounding, so a real meter saves `meter.next_sounding` here.
+    _ = hub.receive(line.carry(answer)) catch _ { continue }
+  }
+}
+
+fn main() {
+  var hub = Hub(), meter = Meter(address: 7, room: 3), line = Line(metres: 600, seed: 1)
+  meter.keep(MeterLog { number: 1, bytes: List.filled(65_535, u8(0)) })
+
+  match collect(edit hub, edit meter, edit line).outcome {
+    :handed_over(log) => {
+      // Store the log first, since the receipt lets the meter drop it.
+      receipt = hub.confirm(7, log, line.slot)
+      if meter.receive(line.carry(receipt)) is :log_released(number) {
+        Console.print("Log {number}: {log.bytes.size} bytes")
+      }
+    }
+    :nothing_new => Console.print("Nothing new")
+    :gave_up(held) => Console.print("Gave up with {held} bytes")
+  }
+}
+```
+
+- `meter.keep` refuses a longer log, or a second one. `hub.confirm` refuses any log but the last that
+  was handed over from that meter.
+- An `Ending` also has the collection's `turns` and `soundings`.
+- It gives up after 40 turns in a row that bring no more of the log, or as many as you choose from 10
+  to 1,000, as in `hub.collect(7, patience: 10)`. The next collection carries on from there.
+- Until you confirm a log, each collection hands it over again. If the receipt is lost, the next
+  collection sends it again. A hub that has restarted or forgotten the meter hands the log over
+  again, so be ready to be given one that you've stored.
+- You can take turns with several meters, and send readings, commands and negotiations between turns.
+  An answer that comes after the next turn has begun is refused as `:stale_answer`.
+
+**Two logs with the same number and contents can't be told apart.** The size and a CRC-64 stand for
+the contents. If a meter is given a log that's just like a confirmed one, it may let that go before
+it's handed over. So give each log a new number, or put its date in it.
+
+**Two turns with one number can't be told apart either,** and a new hub numbers its turns from 0. So
+an answer that's delayed across the hub's restart could bring back an earlier log. To avoid that, save
+`hub.next_turn` after each `hub.take_turn`, and before its frame is sent. After a restart, make the
+hub with `Hub(first_turn: saved)`. Any later number will do, so you can save well ahead, and seldom.
+The numbers have 32 bits, and then start again at 0.
 
 ### Stale offers
 A meter numbers its soundings from 0 to 65,535, and then starts again at 0. It only takes maps that
@@ -79,7 +146,7 @@ bits that the later one ruled out. To avoid that:
 A meter sets aside memory for the whole of a command, so give a small one a limit, as in
 `Meter(7, room: 1, max_command: 16)`. That's from 0 to 4,095 bytes, and 4,095 by default. The meter
 refuses a longer command as `:command_too_long`. The limit doesn't apply to offers, requests for a
-sounding or readings, and the hub isn't told of it.
+sounding, readings or collections, and the hub isn't told of it.
 
 ## What's proved
 A frame is *legible* if each symbol that holds its bits arrives, and noise has moved no point by half
@@ -106,7 +173,8 @@ What gets through:
 - A legible reading arrives as it was sent, if it's by the hub's plan or in the fallback mode. So
   taking the hub's current offer mends the link, and the fallback mode works whatever was lost or
   forgotten.
-- A meter gets every legible request that's for it, and every such command that's within its limit.
+- A meter gets every legible request that the hub makes of it, and every such command that's within
+  its limit.
   The hub takes every legible sounding that isn't cut short, whatever its number.
 - Everything that the hub sends is in the fallback mode.
 - Every frame ends, within 28 symbols more than its payload has bytes. A sounding has 512 more.
@@ -120,11 +188,25 @@ Whatever the signal:
   and any maps came with the number of its latest sounding.
 - If a header announces a command for a meter that's over its limit, the meter refuses it as
   `:command_too_long`. It reads no more symbols, and doesn't call the function that sets memory aside
-  for a body.
+  for a body. It does the same, as `:malformed`, if a request or a receipt announces more than the
+  hub ever puts in one.
 - A frame that's refused changes nothing at either end.
 - Neither end panics or reads forever, unless your own iterator panics or hangs.
 
+Collecting a log:
+- Each piece that a meter sends is from the log that it has then, with that log's number, size and
+  checksum. The hub only takes an answer that has the number of its latest turn with that meter.
+- A log that's handed over is the one that the last answer named. If the pieces under that name came
+  from one log, it's that log, byte for byte, whatever other pieces came and in whatever order.
+- A meter only lets go of a log when it reads a receipt with that log's number, size and checksum. The
+  hub only makes a receipt for a log that its caller has confirmed, and only the last log that was
+  handed over can be confirmed.
+- The hub doesn't hand over a meter's last confirmed log, until it restarts or forgets the meter.
+- Every collection ends, whatever the hub hears.
+
 ## Where the proofs stop
+- **A log is known by its number, size and checksum, and a turn by its number.** See above for when
+  two can be alike.
 - **An offer is matched to a sounding by its number alone.** If two soundings share one (see above),
   a stale offer can still overload a carrier.
 - **The hub takes an old sounding as new.** It then refuses the meter's readings by any other plan,
@@ -132,17 +214,24 @@ Whatever the signal:
 - **A header has only a 12-bit name for its plan,** which one other plan in 4,095 shares. A reading
   by such a plan is refused as `:damaged` or `:cut_short`, and not as `:unknown_map`.
 - **Room counts only the stored plan.** While a meter reads an offer, it holds its old plan, the
-  offer's bytes and the new plan. A command can take as much as the meter's limit, and a forged
-  request for a sounding can take 4 KB.
+  offer's bytes and the new plan. A command can take as much as the meter's limit. A meter has
+  its log in one copy, but a piece's frame takes up to 4 KB more, and twice that as it's being made.
+  The hub keeps up to 64 KB of each meter's log, until that's confirmed.
 - **Noise can stop the fallback mode too.** Each bit goes on eight fixed carriers and slots. If mills
   and dimmers together drown all eight, frames are lost, even where maps would get through.
 - **Damage is checked for at run time,** by a CRC-16 on each header and a CRC-32 on each frame. About
-  one garbled body in four billion would pass.
+  one garbled body in four billion would pass. A log's CRC-64 is also checked each time that it's
+  handed over.
 - **Slots are counted from a frame's `start`.** It's up to your driver to send it then.
 - The claims about receiving are proved for a `Recording`, and for a driver in proved.stet that may
   give any symbol, end or fail at any point.
 
 ## What's only tested
+- That a collection gets the log, and how soon: its choice of maps, soundings and sizes of piece, that
+  it carries on from one that gave up, and that it sends a lost receipt again.
+- When a collection gives up, and the counts in its ending.
+- Both ends of a collection together, while frames are lost, damaged, delayed and repeated, and
+  stations restart. The proofs are about each end's own calls.
 - Turning errors into decibels, the table of how much quality each number of bits needs, and that a
   good line gets a fast plan.
 - That a meter sends a sounding's known symbols in the slots where the hub expects them.
@@ -161,3 +250,6 @@ largest frame, of 4,095 bytes, takes 8 µs to send by maps and 13 µs to read, a
 the wire. With a margin of 3 dB, none of 40,000 such frames was lost on the simulated line, and with
 no margin, 26 were. In the fallback mode it takes 0.2 ms to read, and lasts 5 s. Measuring a line and
 planning for it takes 0.1 ms.
+
+On the first example's line, collecting a month's log of 14,100 bytes takes 1.5 s with its first
+sounding. It takes 3.6 s if a new mill has spoiled the maps, and 27 s if no frame by maps arrives.

@@ -7,7 +7,8 @@
 //     event = hub.receive(line.carry(meter.send("1204.5 kWh")))
 //
 // The package does no input or output. Sending returns an iterator of symbols, and receiving takes
-// one, so the caller decides when to poll, retry or sound the line again.
+// one, so the caller decides when to poll, retry or sound the line again. To fetch a meter's whole
+// log, start with `Hub.collect`, which decides those itself.
 
 pub module
 
