@@ -129,6 +129,7 @@ pub fn Hub.offer(self, meter: Address, start: Slot = 0) -> Transmission {
 
 pub fn Hub.ask_for_sounding(self, meter: Address, start: Slot = 0) -> Transmission {
   claim result.is_new(meter, :sounding_request, start) and result.plan is none
+  claim result.payload().is_empty()
 
   frame.in_fallback(meter, :sounding_request, [], start)
 }
@@ -181,11 +182,15 @@ pub fn Hub.take_turn(edit self, meter: Address, start: Slot = 0) -> Turn fails N
     @next_turn == (old @next_turn + 1) % (1 << 32) and @answer(meter) is none
   }
 
+  // A request has that number, and is one that a meter takes.
   claim if succeeds and result is :send(sent) {
-    @open_turn(meter) == old @next_turn
-      and if sent.header.kind == :piece_request {
-        PieceRequest.decode(sent.payload())?.turn == old @next_turn
-      }
+    @open_turn(meter) == old @next_turn and match sent.header.kind {
+      :piece_request => PieceRequest.decode(sent.payload()) is some(request)
+        and request.turn == old @next_turn
+        and sent.payload() == request.encode()
+      :sounding_request => sent.payload().is_empty()
+      else => sent.header.kind is :offer | :receipt
+    }
   }
 
   // A log that's handed over is the one that the latest turn's answer named. If the pieces with its
@@ -283,12 +288,13 @@ pub fn Hub.receive<S: Iterator of Symbol>(edit self, take signal: S) -> HubEvent
       and @has_same_collectors(old self, but: meter)
   }
 
+  // So the hub holds no wrong byte of a log, unless that answer has one.
   claim every meter: Address, log: MeterLog {
-    is_true = if succeeds and result == :answered(meter) {
+    is_answer_right = if succeeds and result == :answered(meter) {
       @answer(meter) is some(answer) and answer.agrees_with(log)
     }
 
-    if (old self).agrees_with(meter, log) and is_true { @agrees_with(meter, log) }
+    if (old self).agrees_with(meter, log) and is_answer_right { @agrees_with(meter, log) }
   }
 
   // If a reading names a plan, that checksum covered the whole of the hub's own plan for that

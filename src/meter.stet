@@ -6,7 +6,7 @@ must not panic
 import ./band { Slot, Symbol }
 import ./frame { Transmission }
 import ./header { Address, Header, Kind, PayloadSize, header_size, max_payload }
-import ./log { MeterLog, LogId, LogNumber, id_size }
+import ./log { LogId, LogNumber, MeterLog, id_size }
 import ./mapped
 import ./offer { Offer, offer_size }
 import ./piece { Answer, PieceRequest, PieceSize, request_size }
