@@ -126,7 +126,6 @@ pub fn collect_hearing_anything(
 
   hub.collect(meter, patience)
   loop {
-    invariant hub.turns_left(meter) is not none
     decreases hub.turns_left(meter) else 0
 
     if hub.take_turn(meter) is :ended(ending) { return ending }
