@@ -1,12 +1,13 @@
 # Notes
 
 ## Open questions
-- **Must a restarted hub refuse a delayed answer too?** It only can if its caller helps, since it has
-  no clock and no memory of its own. The hub numbers its turns, and takes only the answer to the
-  latest. If it's restarted without `first_turn`, it uses its numbers again, and an answer from
-  before the restart can bring back an earlier log, though never a wrong or a mixed one.
-- **Should an unconfirmed log be handed over again once its meter has lost it?** It isn't. A
-  collection hands over what the meter has now, so a log that's lost at both ends is gone.
+- **Should the hub keep the bytes that it has fetched when a log grows?** It doesn't, since nothing in
+  today's frames tells a log that has grown from another with the same number. So an addition makes a
+  collection start afresh, even one that would have carried on from one that gave up, and a log only
+  arrives if all of it gets through between two additions.
+- **Should a receipt let a meter drop the confirmed start of a log that has grown?** It doesn't. By
+  rule 12 the meter refuses that receipt as `:stale_receipt`, and keeps the whole log. The next
+  collection hands all of it over under the same number, so the caller gets its start twice.
 
 ## Rules that must always hold
 1. No carrier is given more bits than its measured quality allows after the safety margin, in any
@@ -22,10 +23,14 @@
 9. Whatever went before, one new sounding and the offer that answers it, both legible, leave both
    ends with the same plan.
 10. A meter never reads the body of a command that's over its limit.
-11. A log that's handed over is, byte for byte, one that its meter was given, however frames were
-    lost, damaged, delayed or repeated, and whichever end restarted.
-12. A meter lets go of a log only after the hub's caller has confirmed that very log.
+11. A log that's handed over is, byte for byte, one that its meter held, as it was given or as an
+    addition left it, however frames were lost, damaged, delayed or repeated, and whichever end
+    restarted.
+12. A meter lets go of a log only after the hub's caller has confirmed that very log, with every byte
+    that was added to it.
 13. Every collection ends, whatever is heard.
+14. An addition is taken whole or not at all, and one that's refused changes nothing.
+15. Adding never changes a log's number, or the bytes that were already in it.
 
 ## Other rules that a user would notice
 - The package works on one point for each carrier of each symbol. The modem chip below it does the
@@ -50,8 +55,8 @@
   across a restart.
 - A meter's slots are counted from its own mains, so it may be on any phase.
 - A collection also gives up if it has had to throw its bytes away and start afresh as many times as
-  its limit on idle turns. Otherwise a meter that kept restarting with new logs could keep it going
-  forever.
+  its limit on idle turns. Otherwise a meter that kept adding to its log, or restarting with new
+  ones, could keep it going forever.
 - An ending counts the soundings that its collection asked for, even those that were lost.
 - After sending a receipt again, a collection asks the meter what it has. So it finds nothing new
   only once the meter has let the log go, and it collects the next log if the meter has one by then.
@@ -59,3 +64,6 @@
 - The last log that was handed over may be confirmed more than once, to get another receipt.
 - A meter refuses a receipt for a log that it doesn't have as `:stale_receipt`, even if it has just
   let that log go.
+- A hub that restarts without its saved turn number may be brought an earlier log by a delayed answer,
+  though never a wrong or a mixed one.
+- A log that its meter has lost isn't handed over again, even if it was never confirmed.
