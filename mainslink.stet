@@ -51,6 +51,7 @@ pub type MeterLog = log.MeterLog
 pub type LogNumber = log.LogNumber
 pub type LogSize = log.LogSize
 pub type LogRefusal = refusal.LogRefusal
+pub type AdditionRefusal = refusal.AdditionRefusal
 pub type Patience = tally.Patience
 pub type Turn = hub.Turn
 pub type Ending = collector.Ending

@@ -28,6 +28,13 @@ pub fn LogId.of(log: MeterLog) -> LogId? {
   LogId { number: log.number, size, checksum: crc.crc64(0, log.bytes) }
 }
 
+// Returns the log's id once these bytes are added to it, or none if it would be too long. The
+// checksum carries on from where it was, so the earlier bytes aren't read again.
+pub fn LogId.after_adding(self, bytes: [u8]) -> LogId? {
+  size = try LogSize.of(@size + bytes.size)
+  LogId { number: @number, size, checksum: crc.crc64(@checksum, bytes) }
+}
+
 pub const id_size = 14
 
 // Returns the three fields in order, each little-endian. A receipt's payload is just this.

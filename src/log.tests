@@ -13,3 +13,11 @@ test "logs that end in their own CRC-32 are told apart" {
 
   expect ids[0] != ids[1]
 }
+
+test "a log that's added to has the id of the same log given whole" (
+  log: MeterLog,
+  more: List<u8>,
+) {
+  whole = MeterLog { ..log, bytes: log.bytes + more }
+  expect LogId.of(log)?.after_adding(more) == LogId.of(whole)
+}

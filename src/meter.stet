@@ -6,12 +6,12 @@ must not panic
 import ./band { Slot, Symbol }
 import ./frame { Transmission }
 import ./header { Address, Header, Kind, PayloadSize, header_size, max_payload }
-import ./log { LogId, LogNumber, MeterLog, id_size }
+import ./log { LogId, LogNumber, LogSize, MeterLog, id_size, max_log }
 import ./mapped
 import ./offer { Offer, offer_size }
 import ./piece { Answer, PieceRequest, PieceSize, request_size }
 import ./plan { Plan, Room }
-import ./refusal { LogRefusal, Refusal, TooLong }
+import ./refusal { AdditionRefusal, LogRefusal, Refusal, TooLong }
 import ./signal { heard }
 import ./sounding { SoundingNumber }
 
@@ -43,10 +43,19 @@ pub type Meter {
     @plan is none or (identical(@plan, old @plan) and @latest_sounding == old @latest_sounding)
   }
 
-  // Only `keep` brings a log in, and only `receive` lets one go.
-  claim every pub method except [keep, receive] { identical(@held, old @held) }
+  // Only `keep` brings a log in, only `add_to_log` changes it, and only `receive` lets one go.
+  claim every pub method except [keep, add_to_log, receive] { identical(@held, old @held) }
 
-// The id is worked out once, and not for each frame that needs it.
+  // Until then, a log keeps its number and every byte that it has had.
+  claim every pub method except [receive] {
+    if (old self).log() is some(earlier) {
+      @log() is some(log)
+        and log.number == earlier.number
+        and log.bytes.slice(0, earlier.bytes.size) == earlier.bytes
+    }
+  }
+
+// The id is kept up to date, and not worked out for each frame that needs it.
 type HeldLog { log: MeterLog, id: LogId } where log.bytes.size == id.size
   claim LogId.of(@log) == @id
 
@@ -78,6 +87,38 @@ pub fn Meter.keep(edit self, take log: MeterLog) fails LogRefusal {
   id = LogId.of(log) else fail :log_too_long
   if @held is not none { fail :has_a_log }
   @held = HeldLog { log, id }
+}
+
+// Adds bytes to the end of the meter's log, and returns how many more it has room for. A receipt
+// for the log as it was before is then stale, so the new bytes can't be dropped uncollected.
+pub fn Meter.add_to_log(edit self, bytes: [u8]) -> LogSize fails AdditionRefusal {
+  claim if (old self).log() is some(earlier) {
+    if earlier.bytes.size + bytes.size > 65_535 {
+      fails AdditionRefusal.log_too_long
+    } else {
+      succeeds
+        and @log() is some(log)
+        and log.bytes == earlier.bytes + bytes
+        and result == 65_535 - log.bytes.size
+    }
+  } else {
+    fails AdditionRefusal.no_log
+  }
+
+  claim if fails or bytes.is_empty() { identical(self, old self) }
+  claim identical(self, Meter { ..old self, held: @held })
+
+  edit held = @held else fail :no_log
+  held.add(bytes)
+  max_log - held.id.size
+}
+
+fn HeldLog.add(edit self, bytes: [u8]) fails AdditionRefusal {
+  @id = @id.after_adding(bytes) else fail :log_too_long
+
+  // Left to itself, a full list would double its memory, which a meter can't spare.
+  @log.bytes.reserve_exact(bytes.size)
+  @log.bytes.extend(bytes)
 }
 
 pub fn Meter.log(self) -> read MeterLog? { (try @held).log }

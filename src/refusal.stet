@@ -52,6 +52,18 @@ LogRefusal is Shown {
   }
 }
 
+// Why a meter didn't add to its log.
+pub type AdditionRefusal = no_log | log_too_long
+
+AdditionRefusal is Shown {
+  fn text(self) -> Text {
+    match self {
+      :no_log => "the meter has no log to add to"
+      :log_too_long => LogRefusal.log_too_long.text()
+    }
+  }
+}
+
 // A turn was asked for, but that meter's collection has ended or was never started.
 pub data NoCollection { meter: Address }
 
