@@ -1,5 +1,5 @@
-// Two meters' logs are collected while frames are lost, damaged, delayed or repeated, and both ends
-// restart.
+// Two meters' logs are collected while frames are lost, damaged, delayed or repeated, the logs
+// grow, and both ends restart.
 import mainslink { Hub, Meter, MeterLog, Recording, Symbol, Transmission }
 import ./site { drawn }
 
@@ -14,6 +14,7 @@ type Fate = arrives | lost | hit(u8, Symbol) | overtaken_by(u8)
 
 type Step =
   | give(Few, Few, Length, Few)
+  | add(Few, Length, Few)
   | turn(Few, Fate, Fate)
   | good_turns(Few, Length)
   | confirm(Few, Fate)
@@ -25,6 +26,8 @@ type Step =
 // A meter, and what its history allows.
 type House {
   meter: Meter,
+
+  // Each log as it was given, and as each addition should have left it.
   given: List<MeterLog> = [],
   confirmed: List<MeterLog> = [],
   held_in_this_collection: List<MeterLog> = [],
@@ -84,6 +87,25 @@ fn House.hear(edit self, take heard: Recording) -> Transmission? {
   @meter.answer(event)
 }
 
+fn House.add(edit self, bytes: [u8]) {
+  if @meter.log() is none {
+    expect @meter.add_to_log(bytes) fails :no_log
+    return
+  }
+
+  earlier = @given.last() else panic("the meter has a log")
+  log = MeterLog { ..earlier, bytes: earlier.bytes + bytes }
+  if log.bytes.size > 65_535 {
+    expect @meter.add_to_log(bytes) fails :log_too_long
+  } else {
+    expect @meter.add_to_log(bytes) == 65_535 - log.bytes.size
+    @given.push(log)
+    @held_in_this_collection.push(log)
+  }
+
+  expect @meter.log() == @given.last()
+}
+
 // Returns whether the collection is still going.
 fn Village.take_turn(edit self, which: Few, fate: Fate, answers_fate: Fate) -> Bool {
   edit house = @houses[which]
@@ -124,6 +146,7 @@ fn Village.take_step(edit self, step: Step) {
       house.given.push(log)
       house.held_in_this_collection.push(log)
     }
+    :add(which, length, seed) => @houses[which].add(drawn(0, sizes[length], seed).bytes)
     :turn(which, fate, answers_fate) => _ = @take_turn(which, fate, answers_fate)
     :good_turns(which, length) => for _ in 0..=2 * length {
       if not @take_turn(which, :arrives, :arrives) { break }
