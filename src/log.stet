@@ -29,8 +29,9 @@ pub fn LogId.of(log: MeterLog) -> LogId? {
 }
 
 // Returns the log's id once these bytes are added to it, or none if it would be too long. The
-// checksum carries on from where it was, so the earlier bytes aren't read again.
-pub fn LogId.after_adding(self, bytes: [u8]) -> LogId? {
+// checksum carries on from where it was, so the earlier bytes aren't read again. It's inline so
+// that its caller's guards need no claim (see test/import.sh).
+pub inline fn LogId.after_adding(self, bytes: [u8]) -> LogId? {
   size = try LogSize.of(@size + bytes.size)
   LogId { number: @number, size, checksum: crc.crc64(@checksum, bytes) }
 }
