@@ -108,7 +108,8 @@ fn main() {
   was handed over from that meter.
 - An `Ending` also has the collection's `turns` and `soundings`.
 - It gives up after 40 turns in a row that bring no more of the log, or as many as you choose from 10
-  to 1,000, as in `hub.collect(7, patience: 10)`. The next collection carries on from there.
+  to 1,000, as in `hub.collect(7, patience: 10)`. The next collection carries on from there, unless
+  the log has changed.
 - Until you confirm a log, each collection hands it over again. If the receipt is lost, the next
   collection sends it again. A hub that has restarted or forgotten the meter hands the log over
   again, so be ready to be given one that you've stored.
@@ -116,14 +117,40 @@ fn main() {
   An answer that comes after the next turn has begun is refused as `:stale_answer`.
 
 **Two logs with the same number and contents can't be told apart.** The size and a CRC-64 stand for
-the contents. If a meter is given a log that's just like a confirmed one, it may let that go before
-it's handed over. So give each log a new number, or put its date in it.
+the contents. If a meter's log is just like a confirmed one, as given or after an addition, it may let
+that go before it's handed over. So give each log a new number, or put its date in it.
 
 **Two turns with one number can't be told apart either,** and a new hub numbers its turns from 0. So
 an answer that's delayed across the hub's restart could bring back an earlier log. To avoid that, save
 `hub.next_turn` after each `hub.take_turn`, and before its frame is sent. After a restart, make the
 hub with `Hub(first_turn: saved)`. Any later number will do, so you can save well ahead, and seldom.
 The numbers have 32 bits, and then start again at 0.
+
+### Adding to a log
+A meter's caller needs no buffer of its own, since it can add each entry to the log that the meter
+holds. Adding sends nothing, and the log is collected just as if it had been given whole.
+
+```stet
+import village/mainslink { Meter, MeterLog }
+
+fn main() {
+  var meter = Meter(address: 7, room: 3)
+  meter.keep(MeterLog { number: 1, bytes: [] })
+
+  room = meter.add_to_log("00:15 1204.5 kWh\n")
+  Console.print("Room for {room} more bytes")
+}
+```
+
+- An addition is taken whole or not at all. It's refused as `:log_too_long` if the log would pass
+  65,535 bytes, and as `:no_log` if the meter has none. So once the meter has let a log go, start the
+  next with `meter.keep`.
+- **A log that has grown is handed over again, from its start and under the same number.** If you add
+  to it after the hub has fetched it, the meter refuses the receipt as `:stale_receipt`, and keeps all
+  of it. So when you store logs, don't skip one because you've seen its number.
+- An addition also makes the hub throw away the part that it has fetched, and start afresh. So a log
+  only arrives if all of it gets through between two additions. If the log keeps growing during a
+  collection, that may give up.
 
 ### Stale offers
 A meter numbers its soundings from 0 to 65,535, and then starts again at 0. It only takes maps that
@@ -204,6 +231,15 @@ Collecting a log:
 - The hub doesn't hand over a meter's last confirmed log, until it restarts or forgets the meter.
 - Every collection ends, whatever the hub hears.
 
+Adding to a log:
+- An addition is taken just if the meter has a log that it wouldn't take past 65,535 bytes. All its
+  bytes then go at the end, and it returns the room that's left. Otherwise it's refused as `:no_log`
+  or `:log_too_long`, in that order.
+- One that's refused or empty changes nothing, and no addition changes anything but the log.
+- Adding never changes a log's number, or the bytes that were already in it.
+- The log then has the size and checksum of the same log given whole, so all that's said above of
+  pieces and receipts holds for it.
+
 ## Where the proofs stop
 - **A log is known by its number, size and checksum, and a turn by its number.** See above for when
   two can be alike.
@@ -216,7 +252,9 @@ Collecting a log:
 - **Room counts only the stored plan.** While a meter reads an offer, it holds its old plan, the
   offer's bytes and the new plan. A command can take as much as the meter's limit. A meter has
   its log in one copy, but a piece's frame takes up to 4 KB more, and twice that as it's being made.
-  The hub keeps up to 64 KB of each meter's log, until that's confirmed.
+  An addition asks for just the memory that its bytes need, but may have to move the log, which
+  takes a second copy for that moment. The hub keeps up to 64 KB of each meter's log, until that's
+  confirmed.
 - **Noise can stop the fallback mode too.** Each bit goes on eight fixed carriers and slots. If mills
   and dimmers together drown all eight, frames are lost, even where maps would get through.
 - **Damage is checked for at run time,** by a CRC-16 on each header and a CRC-32 on each frame. About
@@ -229,9 +267,10 @@ Collecting a log:
 ## What's only tested
 - That a collection gets the log, and how soon: its choice of maps, soundings and sizes of piece, that
   it carries on from one that gave up, and that it sends a lost receipt again.
+- That a log built up by additions takes the same turns, soundings and time as one given whole.
 - When a collection gives up, and the counts in its ending.
-- Both ends of a collection together, while frames are lost, damaged, delayed and repeated, and
-  stations restart. The proofs are about each end's own calls.
+- Both ends of a collection together, while frames are lost, damaged, delayed and repeated, logs
+  grow, and stations restart. The proofs are about each end's own calls.
 - Turning errors into decibels, the table of how much quality each number of bits needs, and that a
   good line gets a fast plan.
 - That a meter sends a sounding's known symbols in the slots where the hub expects them.

@@ -25,3 +25,6 @@ test "$(stet run src/main.stet)" = "Meter 7: 1204.5 kWh"
 
 use_example 2
 test "$(stet run src/main.stet)" = "Log 1: 65535 bytes"
+
+use_example 3
+test "$(stet run src/main.stet)" = "Room for 65518 more bytes"
