@@ -116,15 +116,17 @@ fn main() {
 - You can take turns with several meters, and send readings, commands and negotiations between turns.
   An answer that comes after the next turn has begun is refused as `:stale_answer`.
 
-**Two logs with the same number and contents can't be told apart.** The size and a CRC-64 stand for
-the contents. If a meter's log is just like a confirmed one, as given or after an addition, it may let
-that go before it's handed over. So give each log a new number, or put its date in it.
+**Give each log a new number, even after a restart.** Two logs with the same number, size and CRC-64
+can't be told apart. The meter may then let the second go before it's handed over, or the hub may hand
+over a mixture of the two. A date in the log isn't always enough: if each log or each entry ends in
+its own CRC-64/XZ, logs with different contents can have the same checksum.
 
 **Two turns with one number can't be told apart either,** and a new hub numbers its turns from 0. So
-an answer that's delayed across the hub's restart could bring back an earlier log. To avoid that, save
-`hub.next_turn` after each `hub.take_turn`, and before its frame is sent. After a restart, make the
-hub with `Hub(first_turn: saved)`. Any later number will do, so you can save well ahead, and seldom.
-The numbers have 32 bits, and then start again at 0.
+an answer that's delayed across the hub's restart could bring back an earlier log, or make a collection
+find nothing new when there is a log. To avoid that, save `hub.next_turn` after each `hub.take_turn`,
+and before its frame is sent. After a restart, make the hub with `Hub(first_turn: saved)`. Any later
+number will do, so you can save well ahead, and seldom. The numbers have 32 bits, and then start again
+at 0.
 
 ### Adding to a log
 A meter's caller needs no buffer of its own, since it can add each entry to the log that the meter
@@ -177,12 +179,14 @@ sounding, readings or collections, and the hub isn't told of it.
 
 ## What's proved
 A frame is *legible* if each symbol that holds its bits arrives, and noise has moved no point by half
-the distance to its neighbor on either axis. Carriers that hold no bits can take any noise.
+the distance to its neighbor on either axis. Carriers that a map leaves empty can take any noise, but
+the fallback mode uses every carrier, and every header is in that mode. So beside a loud mill, hardly
+any frame is legible. That frames still get through there is only tested.
 
 From a sounding to the wire:
-- The link that `hub.receive` stores has the room and the number that the meter stated. Each of its
-  qualities comes from that sounding's errors on its own carrier, in its own slot. Other meters'
-  links don't change.
+- When the hub takes a sounding, it stores the room and the sounding number that the meter stated, and
+  a *quality* for each carrier in each slot. Each quality comes from that sounding's errors on that
+  carrier, in that slot. What it has measured for other meters doesn't change.
 - In every plan that a hub holds, no carrier in any slot has more bits than that quality allows after
   the hub's margin, however the maps were merged.
 - A merged map has, on each carrier, the smaller of its two originals' bits.
@@ -191,8 +195,8 @@ From a sounding to the wire:
   before. It can only refuse if the offer is stale, or the hub planned for a meter with more room.
 - Any maps that a meter holds came in an offer with the number of its latest sounding, however frames
   were delayed, repeated or lost.
-- Whatever went before, one new sounding and the offer that answers it, both whole and legible, leave
-  both ends with the same plan, or both with none.
+- Whatever went before, one new sounding from `meter.sound` and the offer that answers it, both whole
+  and legible, leave both ends with the same plan, or both with none.
 - `meter.send` gives each carrier of each symbol of a reading's body just the bits that the meter's
   plan has for that slot.
 
@@ -200,9 +204,9 @@ What gets through:
 - A legible reading arrives as it was sent, if it's by the hub's plan or in the fallback mode. So
   taking the hub's current offer mends the link, and the fallback mode works whatever was lost or
   forgotten.
-- A meter gets every legible request that the hub makes of it, and every such command that's within
+- A meter gets every legible request that the hub makes of it, and every legible command that's within
   its limit.
-  The hub takes every legible sounding that isn't cut short, whatever its number.
+- The hub takes every legible sounding that isn't cut short, whatever its number.
 - Everything that the hub sends is in the fallback mode.
 - Every frame ends, within 28 symbols more than its payload has bytes. A sounding has 512 more.
 
@@ -222,9 +226,12 @@ Whatever the signal:
 
 Collecting a log:
 - Each piece that a meter sends is from the log that it has then, with that log's number, size and
-  checksum. The hub only takes an answer that has the number of its latest turn with that meter.
-- A log that's handed over is the one that the last answer named. If the pieces under that name came
-  from one log, it's that log, byte for byte, whatever other pieces came and in whatever order.
+  checksum.
+- Each turn makes the hub wait for an answer with that turn's number, and it only takes an answer that
+  it's waiting for. That no other call makes it wait for an earlier number isn't proved.
+- A log that's handed over has the number, size and checksum that were in the last answer. If all the
+  pieces marked with those came from one log, it's that log, byte for byte, whatever other pieces came
+  and in whatever order.
 - A meter only lets go of a log when it reads a receipt with that log's number, size and checksum. The
   hub only makes a receipt for a log that its caller has confirmed, and only the last log that was
   handed over can be confirmed.
@@ -232,17 +239,17 @@ Collecting a log:
 - Every collection ends, whatever the hub hears.
 
 Adding to a log:
-- An addition is taken just if the meter has a log that it wouldn't take past 65,535 bytes. All its
-  bytes then go at the end, and it returns the room that's left. Otherwise it's refused as `:no_log`
-  or `:log_too_long`, in that order.
+- An addition is refused as `:no_log` if the meter has no log, and as `:log_too_long` if the log would
+  pass 65,535 bytes. Otherwise all its bytes go at the end, and it returns the room that's left.
 - One that's refused or empty changes nothing, and no addition changes anything but the log.
 - Adding never changes a log's number, or the bytes that were already in it.
 - The log then has the size and checksum of the same log given whole, so all that's said above of
   pieces and receipts holds for it.
 
 ## Where the proofs stop
-- **A log is known by its number, size and checksum, and a turn by its number.** See above for when
-  two can be alike.
+- **A log is known by its number, size and checksum, and a turn by its number.** So reusing a log's
+  number can lose a log or mix two, and reusing a turn's can bring back an earlier log. "Collecting a
+  log" says how to avoid both.
 - **An offer is matched to a sounding by its number alone.** If two soundings share one (see above),
   a stale offer can still overload a carrier.
 - **The hub takes an old sounding as new.** It then refuses the meter's readings by any other plan,
@@ -273,6 +280,8 @@ Adding to a log:
   grow, and stations restart. The proofs are about each end's own calls.
 - Turning errors into decibels, the table of how much quality each number of bits needs, and that a
   good line gets a fast plan.
+- That a sounding from `meter.answer` drops the plan and has the next number, as one from `meter.sound`
+  does.
 - That a meter sends a sounding's known symbols in the slots where the hub expects them.
 - That the most similar maps are merged first. The choice is greedy, so it may not be the best.
 - That on an otherwise quiet line, the fallback mode survives any one of these: dimmers that spare
