@@ -72,3 +72,66 @@ README.md or NOTES.md names each of these gaps, and each could hurt a user.
   catch that slip.
 - The claims still hold if a new collection takes an answer to turn 0 before its first turn. No test
   catches that slip either. The committed code has neither.
+
+## 2027-01-08, at 825bae2
+A second review of the same code, aimed at what the first left out: damage that isn't random, other
+lines, noise that changes, and many meters. It was done in the same way, and cases start as they do
+above. The code hasn't changed, so the two bugs above are still open.
+
+### Bugs
+**1. A garbled reading is accepted if its entries each end in their own CRC-32.** It takes damage that
+puts real symbols in the wrong place, as a driver with a stale buffer would. `Line`'s noise doesn't do
+that, so the conditions are narrow. Below, an entry is 12 bytes of text followed by
+`crc.crc32(0, text).le_bytes()`, and the reading is eight of them, "00:00 1204.0" to "07:00 1204.7".
+
+- *One mains cycle is heard twice.* The meter has no plan. Carry `meter.send(reading)`, copy the
+  recording's symbols `24..40` over `40..56`, and give it to the hub.
+  - Right: `:damaged(7)`. A reading arrives as it was sent, or is refused (NOTES.md, rule 6), and
+    README.md says that about one garbled body in four billion would pass.
+  - Seen: a `:reading` with the 01:00 entry twice, and none for 02:00. All 56 ways of putting one
+    entry's cycle in another's place were accepted.
+- *Two frames are joined.* Also send a reading with 1311 in place of 1204, from the same slot. Give the
+  hub the first frame's first 72 symbols, and then the second's from 72 on.
+  - Right: `:damaged(7)`, as above.
+  - Seen: a `:reading` with four entries of each, which the meter never sent. Of the 144 places to join
+    them, 56 gave a mixture. By maps, with 240 entries in each reading, 39 of 98 did.
+
+Every entry still passes its own check, so the caller can't tell from that. If the entries end in a
+CRC-32C or in zeros, none of these gives a wrong reading. The hub also took a piece of a log that was
+garbled in the first way, but the log that it handed over was right.
+
+### For the owner to decide
+- **Any other hub on the wire can take a meter's log, and make the meter drop it.** A second `Hub()`
+  collected meter 7's 14,100 bytes, confirmed them and sent the receipt. The meter's own hub then found
+  `:nothing_new`. The owner accepted unsigned frames before there were logs, and NOTES.md only warns of
+  a forged reading or map. This loses a month's billing, and needs no forgery: an installer's test hub,
+  or a neighbor's that uses the same address, would do it.
+- **A plan that was made at a noisy moment stays slow for good.** Give the meter room for one map, make
+  the dimmer 35 dB, collect 470 bytes, and switch the dimmer off. Each of the next three logs of 65,535
+  bytes took 72 s, and after `hub.forget` one took 3.2 s. The ticket asks for no sounding while the maps
+  work, but README.md doesn't tell the caller to ask for one now and then.
+- **On a long line, the fallback mode doesn't survive what README.md says it does.** Take a line with
+  no other noise, seed 1, and 40 dB dimmers in slots 1 to 6, which spare one slot in eight. Of 100
+  readings of 470 bytes, none was lost at 1,000 m, 44 at 1,500 m and all at 2,000 m. With no dimmers,
+  none was lost. Mills that spare just the carriers around 90 kHz lost up to 25 at 1,500 m, and up to
+  all at 2,000 m. The tests of both use 100 m, and README.md only asks for "an otherwise quiet line".
+- **A few lines can't be collected from.** Of 1,500 drawn lines of up to 1,500 m, with up to five mills
+  and five dimmers of 20 to 55 dB, a month's collection gave up on 8, and took from 90 to 325 s on 3.
+  Their frames in the fallback mode were being lost, which is a limit that the owner has accepted.
+
+### Tried, with nothing wrong
+- Those 1,500 lines with room for 1, 3 and 16 maps. No wrong log was handed over.
+- The plans for nearly 400 such lines, with every room, against a separate model. No carrier had too
+  many bits, sixteen maps wasted none, and more room was never slower. With two maps, the greedy merge
+  got at least 84% of the best of all possible merges.
+- 18,000 readings on 300 such lines, from every slot. None was wrong, the hub never read past a frame's
+  end, and a frame without its last symbol was always refused.
+- The largest log with a patience of 10, while a mill or a dimmer switched every 0.1 to 10 s, and past
+  900 new mills of 0 to 29 dB. It always arrived, within 12 s.
+- Collections in which the meter's plan shared its name with the hub's, an old sounding came before any
+  of the first eight turns, or the meter's driver sent in the wrong slot.
+- All 65,536 meters collected at once, with their answers in reverse order, and a third of them
+  forgotten as they ended.
+- Turn and sounding numbers that wrap during a collection, and a log that's added to itself.
+- README.md's figures for rates, lost frames and the time to read a frame, against the demo and the
+  benchmark.
