@@ -1,8 +1,6 @@
 // Adding bytes to the log that a meter holds.
-import mainslink { Meter, MeterLog }
-import ./site { Site, drawn, month }
-
-fn log_of(number: u32, bytes: [u8]) -> MeterLog { MeterLog { number, bytes } }
+import mainslink { Meter }
+import ./site { Site, drawn, log_of, month }
 
 test "additions go at the end, and each says how much room is left" {
   var site = Site()

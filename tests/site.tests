@@ -1,6 +1,6 @@
 // A hub and a meter on a noisy line, with a caller that carries a collection's frames.
 import mainslink {
-  Dimmer, Ending, Hub, Line, LogNumber, Meter, MeterLog, Mill, Recording, Transmission,
+  Dimmer, Ending, Hub, Line, LogNumber, LogSize, Meter, MeterLog, Mill, Recording, Transmission,
 }
 import random
 
@@ -23,6 +23,8 @@ pub fn Site.new(metres: u16 = 600, seed: Int = 1) -> Site {
   line.switch_on(:dimmer(Dimmer { slot: 3, decibels: 32 }))
   Site { hub: Hub(margin: 3), meter: Meter(7, room: 3), line }
 }
+
+pub fn log_of(number: LogNumber, bytes: [u8]) -> MeterLog { MeterLog { number, bytes } }
 
 pub fn drawn(number: LogNumber, size: Size, seed: Int = 1) -> MeterLog {
   var rng = random.new(seed)
@@ -49,6 +51,11 @@ fn Site.carry(edit self, take frame: Transmission) -> Recording? {
 pub fn Site.negotiate(edit self) {
   expect @hub.receive(@line.carry(@meter.sound(@line.slot))) == :sounded(@meter.address)
   expect @meter.receive(@line.carry(@hub.offer(@meter.address, @line.slot))) == :maps_changed
+}
+
+// Makes the meter anew, with its saved sounding number.
+pub fn Site.restart_meter(edit self) {
+  @meter = Meter(@meter.address, @meter.room, first_sounding: @meter.next_sounding)
 }
 
 pub fn Site.has_one_plan(self) -> Bool {
@@ -83,6 +90,16 @@ pub fn Site.finish(edit self) -> Ending {
 pub fn Site.collect(edit self) -> Ending {
   @hub.collect(@meter.address)
   @finish()
+}
+
+// Starts a collection, and loses every frame after these turns. Returns the bytes that it keeps.
+pub fn Site.give_up_after(edit self, turns: Size) -> LogSize {
+  @hub.collect(@meter.address)
+  for _ in 0..turns { expect @take_turn() is none }
+  @losses = :everything
+  :gave_up(held) = @finish().outcome else panic("the log takes more turns than that")
+  @losses = :nothing
+  held
 }
 
 // Confirms a log and carries the receipt, which the meter has to act on.

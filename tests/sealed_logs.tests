@@ -1,0 +1,37 @@
+// Logs whose entries end in their own checksums, from a meter that restarts and reuses a number.
+import mainslink { Meter, MeterLog }
+import ./seals { Seal, sealed }
+import ./site { Site, log_of }
+
+test "a sealed log isn't taken for the confirmed one of the same number and size" {
+  var site = Site()
+  seal = each(Seal.all)
+  first = log_of(1, sealed("2027-01-07 1204.5 kWh", seal))
+  site.fetch(first)
+  site.confirm(first)
+
+  site.restart_meter()
+  second = log_of(1, sealed("2027-01-08 1211.9 kWh", seal))
+  site.fetch(second)
+  expect site.meter.log() == second
+  site.confirm(second)
+}
+
+fn build_log(edit meter: Meter, date: Str, seal: Seal) -> MeterLog {
+  entries = List.filled_by(400, at => sealed("{date} {at.zero_pad(6)}", seal))
+  meter.keep(log_of(1, ""))
+  for entry in entries { _ = meter.add_to_log(entry) }
+  log_of(1, entries.flat_map(entry => entry))
+}
+
+test "two logs of sealed entries aren't mixed" {
+  var site = Site()
+  seal = each(Seal.all)
+  site.negotiate()
+  _ = build_log(edit site.meter, "2027-01-07", seal)
+  expect site.give_up_after(turns: 1) == 4075
+
+  site.restart_meter()
+  second = build_log(edit site.meter, "2027-01-08", seal)
+  expect site.collect().outcome == :handed_over(second)
+}
