@@ -14,6 +14,23 @@ test "logs that end in their own CRC-32 are told apart" {
   expect ids[0] != ids[1]
 }
 
+fn checksum_of(bytes: [u8]) -> u64 {
+  LogId.of(MeterLog { number: 1, bytes })?.checksum else panic("the log isn't too long")
+}
+
+// With any CRC, a change has the same effect on every log, so a caller's own CRC can cancel it out.
+test "what a change does to a log's checksum depends on the rest of the log" (
+  one: [u8; 40],
+  other: [u8; 40],
+  last: u8,
+) {
+  effects = [one, other].map(start => {
+    checksum_of(concat([start, [last]])) ^ checksum_of(concat([start, [~last]]))
+  })
+
+  expect (effects[0] == effects[1]) == (one == other)
+}
+
 test "a log that's added to has the id of the same log given whole" (
   log: MeterLog,
   more: List<u8>,

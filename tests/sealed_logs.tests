@@ -1,6 +1,7 @@
 // Logs whose entries end in their own checksums, from a meter that restarts and reuses a number.
 import mainslink { Meter, MeterLog }
-import ./seals { Seal, sealed }
+import random
+import ./seals { Layout, Seal, sealed }
 import ./site { Site, log_of }
 
 test "a sealed log isn't taken for the confirmed one of the same number and size" {
@@ -34,4 +35,20 @@ test "two logs of sealed entries aren't mixed" {
   site.restart_meter()
   second = build_log(edit site.meter, "2027-01-08", seal)
   expect site.collect().outcome == :handed_over(second)
+}
+
+test "a restarted meter's log is handed over as it is, however it and the last are sealed" (
+  layout: Layout,
+  seed: Int,
+  is_first_confirmed: Bool,
+) {
+  var site = Site(), rng = random.new(seed)
+  (first, second) = (log_of(1, layout.drawn(edit rng)), log_of(1, layout.drawn(edit rng)))
+  site.fetch(first)
+  if is_first_confirmed { site.confirm(first) }
+
+  // Two logs that are alike in number and contents can't be told apart.
+  if second == first { return }
+  site.restart_meter()
+  site.fetch(second)
 }

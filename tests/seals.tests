@@ -1,7 +1,9 @@
 // The checksums that a caller may put at the end of its own entries.
 import crc
+import random
+import xxh
 
-pub type Seal = crc64_xz | crc64_nvme | crc32 | crc32c | crc16_modbus
+pub type Seal = crc64_xz | crc64_nvme | crc32 | crc32c | crc16_modbus | xxh64 | xxh32
 
 const nvme = crc.Crc64.of(0x9a6c_9329_ac4b_c9b5)
 const modbus = crc.Crc.of(0xa001)
@@ -15,7 +17,21 @@ pub fn sealed(bytes: [u8], seal: Seal) -> List<u8> {
     :crc32 => entry.put_le32(crc.crc32(0, bytes))
     :crc32c => entry.put_le32(crc.crc32c(0, bytes))
     :crc16_modbus => entry.put_le16(u16(modbus.update_raw(0xffff, bytes)))
+    :xxh64 => entry.put_le64(xxh.xxh64(bytes))
+    :xxh32 => entry.put_le32(xxh.xxh32(bytes))
   }
 
   entry
+}
+
+type EntrySize = Int where 1 <= it <= 28
+type EntryCount = Int where 1 <= it <= 12
+
+// How a caller lays out its bytes.
+pub data Layout { seal: Seal, entry_size: EntrySize, entries: EntryCount }
+
+pub fn Layout.drawn(self, edit rng: random.Rng) -> List<u8> {
+  var bytes = List<u8>()
+  for _ in 0..@entries { bytes.extend(sealed(rng.bytes(@entry_size), @seal)) }
+  bytes
 }
