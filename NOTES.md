@@ -25,7 +25,7 @@
 10. A meter never reads the body of a command that's over its limit.
 11. A log that's handed over is, byte for byte, one that its meter held, as it was given or as an
     addition left it, however frames were lost, damaged, delayed or repeated, and whichever end
-    restarted.
+    restarted, and whatever checksums its bytes carry.
 12. A meter lets go of a log only after the hub's caller has confirmed that very log, with every byte
     that was added to it.
 13. Every collection ends, whatever is heard.

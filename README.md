@@ -116,10 +116,9 @@ fn main() {
 - You can take turns with several meters, and send readings, commands and negotiations between turns.
   An answer that comes after the next turn has begun is refused as `:stale_answer`.
 
-**Give each log a new number, even after a restart.** Two logs with the same number, size and CRC-64
-can't be told apart. The meter may then let the second go before it's handed over, or the hub may hand
-over a mixture of the two. A date in the log isn't always enough: if each log or each entry ends in
-its own CRC-64/XZ, logs with different contents can have the same checksum.
+**Give each log a new number, even after a restart.** Two logs with the same number and contents
+can't be told apart, so the meter may let the second go before it's handed over. Any others are told
+apart by a 64-bit hash, whatever checksums they or their entries end in.
 
 **Two turns with one number can't be told apart either,** and a new hub numbers its turns from 0. So
 an answer that's delayed across the hub's restart could bring back an earlier log, or make a collection
@@ -243,8 +242,7 @@ Adding to a log:
   pass 65,535 bytes. Otherwise all its bytes go at the end, and it returns the room that's left.
 - One that's refused or empty changes nothing, and no addition changes anything but the log.
 - Adding never changes a log's number, or the bytes that were already in it.
-- The log then has the size and checksum of the same log given whole, so all that's said above of
-  pieces and receipts holds for it.
+- All that's said above of pieces and receipts holds for a log that was added to.
 
 ## Where the proofs stop
 - **A log is known by its number, size and checksum, and a turn by its number.** So reusing a log's
@@ -265,7 +263,7 @@ Adding to a log:
 - **Noise can stop the fallback mode too.** Each bit goes on eight fixed carriers and slots. If mills
   and dimmers together drown all eight, frames are lost, even where maps would get through.
 - **Damage is checked for at run time,** by a CRC-16 on each header and a CRC-32 on each frame. About
-  one garbled body in four billion would pass. A log's CRC-64 is also checked each time that it's
+  one garbled body in four billion would pass. A log's XXH64 is also checked each time that it's
   handed over.
 - **Slots are counted from a frame's `start`.** It's up to your driver to send it then.
 - The claims about receiving are proved for a `Recording`, and for a driver in proved.stet that may

@@ -2,7 +2,7 @@
 
 must not panic
 
-import crc
+import xxh
 
 pub const max_log = 65_535
 
@@ -11,9 +11,16 @@ pub type LogSize = Int where 0 <= it <= max_log
 
 pub data MeterLog { number: LogNumber, bytes: List<u8> }
 
-// A restarted meter may reuse a number, so a log is known by its contents too. The checksum is a
-// CRC-64/XZ and not the frames' CRC-32, which is the same for all logs that end in their own.
+// A restarted meter may reuse a number, so a log is known by its contents too. The checksum is an
+// XXH64. No CRC would do, since each is the same for all logs of one size that end in their own.
 pub data LogId { number: LogNumber, size: LogSize, checksum: u64 }
+
+// It's inline so that its callers' guards need no claim (see test/import.sh).
+pub inline fn LogId.new(number: LogNumber, bytes: [u8]) -> LogId {
+  require bytes.size <= max_log
+
+  LogId { number, size: bytes.size, checksum: xxh.xxh64(bytes) }
+}
 
 // Returns none if the log is too long for a meter to hold.
 pub fn LogId.of(log: MeterLog) -> LogId? {
@@ -21,19 +28,11 @@ pub fn LogId.of(log: MeterLog) -> LogId? {
   claim if result is some(id) {
     id.number == log.number
       and id.size == log.bytes.size
-      and id.checksum == crc.crc64_of(0, log.bytes)
+      and id.checksum == xxh.xxh64_spec(log.bytes, 0)
   }
 
-  size = try LogSize.of(log.bytes.size)
-  LogId { number: log.number, size, checksum: crc.crc64(0, log.bytes) }
-}
-
-// Returns the log's id once these bytes are added to it, or none if it would be too long. The
-// checksum carries on from where it was, so the earlier bytes aren't read again. It's inline so
-// that its caller's guards need no claim (see test/import.sh).
-pub inline fn LogId.after_adding(self, bytes: [u8]) -> LogId? {
-  size = try LogSize.of(@size + bytes.size)
-  LogId { number: @number, size, checksum: crc.crc64(@checksum, bytes) }
+  if log.bytes.size > max_log { return none }
+  LogId(log.number, log.bytes)
 }
 
 pub const id_size = 14

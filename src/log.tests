@@ -1,7 +1,9 @@
+import crc
+
 test "the format, worked by hand" {
-  id = try LogId.of(MeterLog { number: 0x0403_0201, bytes: "123456789".bytes })
-  expect id.checksum == 0x995d_c9bb_df19_39fa  // The catalog's check value.
-  expect id.encode() == [1, 2, 3, 4, 9, 0, 0xfa, 0x39, 0x19, 0xdf, 0xbb, 0xc9, 0x5d, 0x99]
+  id = try LogId.of(MeterLog { number: 0x0403_0201, bytes: "abc".bytes })
+  expect id.checksum == 0x44bc_2cf5_ad77_0999  // The published XXH64 of "abc".
+  expect id.encode() == [1, 2, 3, 4, 3, 0, 0x99, 0x09, 0x77, 0xad, 0xf5, 0x2c, 0xbc, 0x44]
 }
 
 test "an id reads back" (id: LogId) { expect LogId.decode(id.encode()) == id }
@@ -29,12 +31,4 @@ test "what a change does to a log's checksum depends on the rest of the log" (
   })
 
   expect (effects[0] == effects[1]) == (one == other)
-}
-
-test "a log that's added to has the id of the same log given whole" (
-  log: MeterLog,
-  more: List<u8>,
-) {
-  whole = MeterLog { ..log, bytes: log.bytes + more }
-  expect LogId.of(log)?.after_adding(more) == LogId.of(whole)
 }

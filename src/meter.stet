@@ -55,9 +55,7 @@ pub type Meter {
     }
   }
 
-// The id is kept up to date, and not worked out for each frame that needs it.
-type HeldLog { log: MeterLog, id: LogId } where log.bytes.size == id.size
-  claim LogId.of(@log) == @id
+type HeldLog { log: MeterLog } where log.bytes.size <= max_log
 
 pub type MeterEvent =
   | command(List<u8>)
@@ -84,9 +82,9 @@ pub fn Meter.keep(edit self, take log: MeterLog) fails LogRefusal {
   claim succeeds == ((old self).log() is none and (old log).bytes.size <= 65_535)
   claim if succeeds { @log() == old log } else { identical(self, old self) }
 
-  id = LogId.of(log) else fail :log_too_long
+  if log.bytes.size > max_log { fail :log_too_long }
   if @held is not none { fail :has_a_log }
-  @held = HeldLog { log, id }
+  @held = HeldLog { log }
 }
 
 // Adds bytes to the end of the meter's log, and returns how many more it has room for. A receipt
@@ -110,11 +108,11 @@ pub fn Meter.add_to_log(edit self, bytes: [u8]) -> LogSize fails AdditionRefusal
 
   edit held = @held else fail :no_log
   held.add(bytes)
-  max_log - held.id.size
+  max_log - held.log.bytes.size
 }
 
 fn HeldLog.add(edit self, bytes: [u8]) fails AdditionRefusal {
-  @id = @id.after_adding(bytes) else fail :log_too_long
+  if bytes.size > max_log - @log.bytes.size { fail :log_too_long }
 
   // Left to itself, a full list would double its memory, which a meter can't spare.
   @log.bytes.reserve_exact(bytes.size)
@@ -207,8 +205,10 @@ inline fn Meter.piece_for(self, request: PieceRequest, most: PieceSize) -> List<
   held = @held else return copy piece.encode_no_log(request.turn)[..]
 
   // The hub may be partway through a longer log, which the meter had before it restarted.
-  offset = min(request.offset, held.id.size)
-  piece.encode(request.turn, held.id, offset, held.log.bytes[offset..].first_items(most))
+  log = held.log
+  offset = min(request.offset, log.bytes.size)
+  id = LogId(log.number, log.bytes)
+  piece.encode(request.turn, id, offset, log.bytes[offset..].first_items(most))
 }
 
 // Reads one frame. If it's refused, the rest of its symbols may be left unread.
@@ -401,7 +401,8 @@ fn Meter.accept_receipt(edit self, payload: [u8]) -> LogNumber fails Refusal {
   }
 
   id = LogId.decode(payload) else fail :malformed(@address)
-  if @held?.id != id { fail :stale_receipt }
+  held = @held else fail :stale_receipt
+  if LogId.of(held.log) != id { fail :stale_receipt }
   @held = none
   id.number
 }
