@@ -53,6 +53,26 @@ test "a mapped frame's checksum covers its plan too" {
   expect bytes[10..] == crc.crc32(0, uneven_plan().encode() + bytes[..10]).le_bytes()
 }
 
+fn checksum_of(is_mapped: Bool, payload: [u8]) -> u32 {
+  reading(is_mapped, payload, 0).bytes.load_le32(header_size + payload.size)
+}
+
+// With any CRC, a change has the same effect on every frame, so a caller's own CRC can cancel it
+// out.
+test "what a change does to a frame's checksum depends on the rest of the payload" (
+  one: [u8; 40],
+  other: [u8; 40],
+  last: u8,
+  is_mapped: Bool,
+) {
+  effects = [one, other].map(start => {
+    checksum_of(is_mapped, concat([start, [last]]))
+      ^ checksum_of(is_mapped, concat([start, [~last]]))
+  })
+
+  expect (effects[0] == effects[1]) == (one == other)
+}
+
 test "a body's first symbol uses the map of the slot that it goes in" {
   // Starting in slot 3, the body begins in slot 11, which has no bits, and slot 12 has 64.
   symbols = by_plan(7, uneven_plan(), "four", 3).list()

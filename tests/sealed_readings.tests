@@ -1,7 +1,11 @@
 // Readings whose entries end in their own checksums, with real symbols heard in the wrong place.
 import mainslink { Recording, Symbol }
-import ./seals { Seal, sealed }
+import random
+import ./seals { Layout, Seal, sealed }
 import ./site { Site }
+
+// The fallback mode sends this many bytes together, in as many symbols.
+const fallback_block = 8
 
 fn reading_of(entries: Size, units: Int, seal: Seal) -> List<u8> {
   var bytes = List<u8>()
@@ -52,6 +56,21 @@ test "two frames that are joined partway give one of their readings, or are refu
   (start, rest) = (site.symbols_of(first), site.symbols_of(second))
   expect site.read(start) == first and site.read(rest) == second
   for joint in 0..start.size {
+    bytes = site.read(start[..joint] + rest[joint..]) else continue
+    expect bytes == first or bytes == second
+  }
+}
+
+test "however two readings are sealed, their frames can't be joined into a third" (
+  layout: Layout,
+  seed: Int,
+  is_by_maps: Bool,
+) {
+  var site = Site(), rng = random.new(seed)
+  if is_by_maps { site.negotiate() }
+  (first, second) = (layout.drawn(edit rng), layout.drawn(edit rng))
+  (start, rest) = (site.symbols_of(first), site.symbols_of(second))
+  for joint in 0..start.size by if is_by_maps { 1 } else { fallback_block } {
     bytes = site.read(start[..joint] + rest[joint..]) else continue
     expect bytes == first or bytes == second
   }
