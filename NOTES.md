@@ -16,7 +16,7 @@
 3. A meter is never given more maps than it has room for.
 4. A frame that names an unknown map is refused, even if a known map has the same name.
 5. Map changes travel in the fallback mode, and a meter takes one whole or not at all.
-6. A reading arrives as it was sent, or is refused.
+6. A reading arrives as it was sent, or is refused, whatever checksums its bytes carry.
 7. Whatever was lost or forgotten, the two ends can still talk in the fallback mode.
 8. Any maps that a meter holds came in an offer with the number of its latest sounding, however
    frames were delayed, repeated or lost.

@@ -212,7 +212,7 @@ What gets through:
 Whatever the signal:
 - If a header names a plan, and the hub has none of that name for that meter, `hub.receive` refuses
   the frame before its body is read.
-- The CRC-32 of every reading by maps is checked together with the checksum of the hub's own plan.
+- The checksum of every reading by maps is checked together with that of the hub's own plan.
 - `meter.receive` accepts only the hub's kinds of frame, for its own address and in the fallback
   mode. If it reports a change of maps, the meter has exactly the plan in the offer that it read,
   and any maps came with the number of its latest sounding.
@@ -262,9 +262,9 @@ Adding to a log:
   confirmed.
 - **Noise can stop the fallback mode too.** Each bit goes on eight fixed carriers and slots. If mills
   and dimmers together drown all eight, frames are lost, even where maps would get through.
-- **Damage is checked for at run time,** by a CRC-16 on each header and a CRC-32 on each frame. About
-  one garbled body in four billion would pass. A log's XXH64 is also checked each time that it's
-  handed over.
+- **Damage is checked for at run time,** by a CRC-16 on each header and 32 bits of an XXH64 on each
+  frame. About one garbled body in four billion would pass, however small the damage, and whatever
+  checksums your own bytes carry. A log's XXH64 is also checked each time that it's handed over.
 - **Slots are counted from a frame's `start`.** It's up to your driver to send it then.
 - The claims about receiving are proved for a `Recording`, and for a driver in proved.stet that may
   give any symbol, end or fail at any point.
@@ -273,6 +273,7 @@ Adding to a log:
 - That a collection gets the log, and how soon: its choice of maps, soundings and sizes of piece, that
   it carries on from one that gave up, and that it sends a lost receipt again.
 - That a log built up by additions takes the same turns, soundings and time as one given whole.
+- That logs are told apart, and misplaced symbols noticed, when entries end in their own checksums.
 - When a collection gives up, and the counts in its ending.
 - Both ends of a collection together, while frames are lost, damaged, delayed and repeated, logs
   grow, and stations restart. The proofs are about each end's own calls.

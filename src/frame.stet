@@ -1,15 +1,18 @@
-// A frame is a header and then a body, which is the payload and a little-endian CRC-32 of both. The
-// body is spread by the plan that the header names, or else is in the fallback mode. In a sounding,
-// the known symbols come next.
+// A frame is a header and then a body, which is the payload and a little-endian checksum of both.
+// The body is spread by the plan that the header names, or else is in the fallback mode. In a
+// sounding, the known symbols come next.
 //
-// Two plans can have the same name. So if there's a plan, the CRC-32 covers its encoding too, ahead
-// of the header, though that isn't sent.
+// The checksum is the low 32 bits of the payload's XXH64, seeded with the header's. No CRC would
+// do, since entries that end in their own could then take each other's places unnoticed.
+//
+// Two plans can have the same name. So if there's a plan, the header's XXH64 is seeded in turn with
+// the plan's checksum, though that isn't sent.
 
 must not panic
 
 part proofs/frame
 
-import crc
+import xxh
 import ./band { Carrier, Slot, Symbol, carriers, slots }
 import ./constellation { Point, point_on }
 import ./fallback
@@ -22,7 +25,7 @@ import ./sounding
 
 const checksum_size = 4
 
-// The CRC-32 of nothing, which stands for a plan's in the fallback mode.
+// What stands for a plan's checksum in the fallback mode.
 const no_plan: u32 = 0
 
 // A frame that's ready to go. It makes one symbol at a time, so a meter never has to store them.
@@ -287,11 +290,11 @@ fn checked_payload(header: Header, take body: List<u8>, plan_sum: u32) -> List<u
 spec fn has_checksum(body: [u8], header: Header, plan_sum: u32) -> Bool {
   body.size >= header.size + checksum_size
     and body.load_le32(header.size)
-      == crc.crc32_of(crc.crc32_of(plan_sum, header.encode()), body[..header.size])
+      == u32.wrap(xxh.xxh64_spec(body[..header.size], xxh.xxh64_spec(header.encode(), plan_sum)))
 }
 
 fn checksum(plan_sum: u32, header: Header, payload: [u8]) -> u32 {
-  crc.crc32(crc.crc32(plan_sum, header.encode()), payload)
+  u32.wrap(xxh.xxh64(payload, seed: xxh.xxh64(header.encode(), seed: plan_sum)))
 }
 
 // The fallback mode takes a symbol for each byte.

@@ -1,3 +1,4 @@
+import crc
 import random
 import ./band { Bits, carriers, silence }
 import ./signal { Recording }
@@ -45,12 +46,13 @@ test "the largest payload fits, and one byte more doesn't" {
 test "a frame's bytes, worked by hand" {
   bytes = in_fallback(7, :command, "hi", 3).bytes
   expect bytes[..6] == [7, 0, 0x23, 0, 3, 0] and bytes[8..10] == "hi".bytes
-  expect bytes[10..] == crc.crc32(0, bytes[..10]).le_bytes()
+  expect bytes[10..] == xxh.xxh64("hi", seed: xxh.xxh64(bytes[..8])).le_bytes()[..4]
 }
 
 test "a mapped frame's checksum covers its plan too" {
   bytes = by_plan(7, uneven_plan(), "hi", 3).bytes
-  expect bytes[10..] == crc.crc32(0, uneven_plan().encode() + bytes[..10]).le_bytes()
+  seed = xxh.xxh64(bytes[..8], seed: crc.crc32(0, uneven_plan().encode()))
+  expect bytes[10..] == xxh.xxh64("hi", seed).le_bytes()[..4]
 }
 
 fn checksum_of(is_mapped: Bool, payload: [u8]) -> u32 {
