@@ -1,6 +1,7 @@
 // Entries that are added between a log's handover and its receipt.
+import mainslink { Hub, LogNumber, MeterLog, Transmission }
 import random
-import ./site { Site, log_of }
+import ./site { Site, drawn, log_of }
 
 test "a log that's confirmed daily never fills, though an entry always comes before the receipt" {
   var site = Site(), rng = random.new(1), stored = List<u8>()
@@ -21,4 +22,127 @@ test "a log that's confirmed daily never fills, though an entry always comes bef
   added = entries.flat_map(entry => entry)
   expect stored == added[..67_195]
   expect site.meter.log() == log_of(141, added[67_195..])
+}
+
+type Few = Int where 0 <= it <= 3
+
+// A receipt is only delivered by a step of its own, so it may be late, repeated or lost.
+type Step = add(Few) | turn(Bool) | collect | confirm | deliver(Few) | restart_hub
+
+// `end` is where the log ends among all the bytes that were ever added.
+type Receipt { frame: Transmission, log: MeterLog, end: Size }
+
+// One meter's entries, and what has become of them.
+type Ledger {
+  site: Site,
+  added: List<u8> = [],
+  released: Size = 0,
+  number: LogNumber,
+  at_latest_answer: MeterLog? = none,
+  is_collecting: Bool = false,
+
+  // The last log that was handed over, with where it ends, and the number that each byte came
+  // under.
+  last_handed_over: (MeterLog, Size)? = none,
+  numbers: List<LogNumber> = [],
+  receipts: List<Receipt> = [],
+}
+
+fn Ledger.log(self) -> MeterLog { log_of(@number, @added[@released..]) }
+
+// Notes that the meter has let a confirmed log go, and gives it the next if it has none left.
+fn Ledger.release(edit self, receipt: Receipt) {
+  @released = receipt.end
+  @number = @number +% 1
+  @at_latest_answer = none
+  if @released == @added.size { @site.meter.keep(@log()) }
+}
+
+fn Ledger.is_good(self, receipt: Receipt) -> Bool {
+  receipt.log == @log() or receipt.log == @at_latest_answer
+}
+
+// Each turn's frames arrive, or else the hub hears no answer.
+fn Ledger.take_turn(edit self, is_heard: Bool) {
+  if not @is_collecting { @site.hub.collect(7) }
+  @is_collecting = true
+  match @site.hub.take_turn(7) {
+    :send(frame) => {
+      if frame.header.kind == :receipt {
+        last = @receipts.last() else panic("only a confirmed log has a receipt")
+        return @deliver(Receipt { ..last, frame })
+      }
+
+      event = @site.meter.receive(frame) catch :stale_offer { return }
+      answer = @site.meter.answer(event) else return
+      if event is :piece_wanted(_) { @at_latest_answer = @log() }
+      if is_heard { _ = @site.hub.receive(answer) }
+    }
+    :ended(ending) => {
+      @is_collecting = false
+      if ending.outcome is :handed_over(log) { @note_handover(log) }
+    }
+  }
+}
+
+fn Ledger.note_handover(edit self, log: MeterLog) {
+  // After a restart of the hub, this may be a log that the meter has let go since it answered.
+  end = if log.number == @number {
+    @released + log.bytes.size
+  } else {
+    @receipts.last_where(receipt => receipt.log == log)?.end else panic("no such log was held")
+  }
+
+  start = end - log.bytes.size
+  expect log.bytes == @added[start..end] and start <= @numbers.size
+  @numbers.grow_to(end, log.number)
+  expect @numbers[start..end].all(number => number == log.number)
+  @last_handed_over = (log, end)
+}
+
+fn Ledger.deliver(edit self, receipt: Receipt) {
+  if @is_good(receipt) {
+    _ = @site.meter.receive(receipt.frame)
+    @release(receipt)
+  } else {
+    expect @site.meter.receive(receipt.frame) fails :stale_receipt
+  }
+}
+
+fn Ledger.take_step(edit self, step: Step) {
+  match step {
+    :add(size) => {
+      entry = drawn(0, [0, 1, 2, 40][size], seed: size).bytes
+      @added.extend(entry)
+      _ = @site.meter.add_to_log(entry)
+    }
+    :turn(is_heard) => @take_turn(is_heard)
+    :collect => {
+      @take_turn(is_heard: true)
+      while @is_collecting { @take_turn(is_heard: true) }
+    }
+    :confirm => if @last_handed_over is some((log, end)) {
+      @receipts.push(Receipt { frame: @site.hub.confirm(7, log), log, end })
+    }
+    :deliver(age) => if not @receipts.is_empty() {
+      @deliver(@receipts[max(@receipts.size - 1 - age, 0)])
+    }
+    :restart_hub => {
+      @site.hub = Hub(first_turn: @site.hub.next_turn)
+      @is_collecting = false
+      @last_handed_over = none
+    }
+  }
+}
+
+test "a meter lets go of just what was confirmed, and no byte is handed over under two numbers" (
+  steps: [Step; 60],
+  first_number: LogNumber,
+) {
+  var ledger = Ledger { site: Site(), number: first_number }
+  ledger.site.meter.keep(ledger.log())
+  for step in steps {
+    ledger.take_step(step)
+    expect ledger.site.meter.log() == ledger.log()
+  }
 }
