@@ -5,9 +5,6 @@
   today's frames tells a log that has grown from another with the same number. So an addition makes a
   collection start afresh, even one that would have carried on from one that gave up, and a log only
   arrives if all of it gets through between two additions.
-- **Should a receipt let a meter drop the confirmed start of a log that has grown?** It doesn't. By
-  rule 12 the meter refuses that receipt as `:stale_receipt`, and keeps the whole log. The next
-  collection hands all of it over under the same number, so the caller gets its start twice.
 
 ## Rules that must always hold
 1. No carrier is given more bits than its measured quality allows after the safety margin, in any
@@ -24,13 +21,13 @@
    ends with the same plan.
 10. A meter never reads the body of a command that's over its limit.
 11. A log that's handed over is, byte for byte, one that its meter held, as it was given or as an
-    addition left it, however frames were lost, damaged, delayed or repeated, and whichever end
-    restarted, and whatever checksums its bytes carry.
-12. A meter lets go of a log only after the hub's caller has confirmed that very log, with every byte
-    that was added to it.
+    addition or a receipt left it, however frames were lost, damaged, delayed or repeated, whichever
+    end restarted, and whatever checksums its bytes carry.
+12. A meter lets go of a byte only after the hub's caller has confirmed a log that holds it.
 13. Every collection ends, whatever is heard.
 14. An addition is taken whole or not at all, and one that's refused changes nothing.
 15. Adding never changes a log's number, or the bytes that were already in it.
+16. No receipt, however delayed or repeated, causes a byte to be handed over under two numbers.
 
 ## Other rules that a user would notice
 - The package works on one point for each carrier of each symbol. The modem chip below it does the
@@ -64,6 +61,8 @@
 - The last log that was handed over may be confirmed more than once, to get another receipt.
 - A meter refuses a receipt for a log that it doesn't have as `:stale_receipt`, even if it has just
   let that log go.
+- A meter's latest answer is the last piece that it made, even if that was empty, was never heard, or
+  answered a repeated request.
 - A hub that restarts without its saved turn number may be brought an earlier log by a delayed answer,
   though never a wrong or a mixed one.
 - A log that its meter has lost isn't handed over again, even if it was never confirmed.

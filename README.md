@@ -146,12 +146,29 @@ fn main() {
 - An addition is taken whole or not at all. It's refused as `:log_too_long` if the log would pass
   65,535 bytes, and as `:no_log` if the meter has none. So once the meter has let a log go, start the
   next with `meter.keep`.
-- **A log that has grown is handed over again, from its start and under the same number.** If you add
-  to it after the hub has fetched it, the meter refuses the receipt as `:stale_receipt`, and keeps all
-  of it. So when you store logs, don't skip one because you've seen its number.
+- If a receipt is for the log as it stood at the meter's latest answer, the meter lets go of just those
+  bytes. Any that were added since stay, as a log with the next number (0 after 4,294,967,295), and
+  `meter.receive` returns `:log_continued(number)` with that new number. Just go on adding.
+- **A log that has grown may be handed over again, from its start and under the same number.** That
+  happens if the meter answers again before the receipt comes, as when that's lost. A receipt for less
+  than the whole log is then refused as `:stale_receipt`. So when you store logs, don't skip one
+  because you've seen its number: the longer one replaces the shorter.
 - An addition also makes the hub throw away the part that it has fetched, and start afresh. So a log
   only arrives if all of it gets through between two additions. If the log keeps growing during a
   collection, that may give up.
+
+### Numbering logs
+A meter moves on to the next number by itself, so count on from its numbers, and don't use a date or a
+count of your own.
+
+| When | Do this |
+|-|-|
+| You call `meter.keep`, or get `:log_continued(number)` | Save that number, before the meter next answers the hub. |
+| You get `:log_released(number)` | Give the next log `number +% 1`. |
+| The meter has restarted, and lost its log | Give the next log the saved number `+% 1`. |
+
+If you keep a copy of the log across power cuts, trim it on `:log_continued` to what `meter.log()` has,
+and save it with the number. Give that back to the restarted meter under the saved number.
 
 ### Stale offers
 A meter numbers its soundings from 0 to 65,535, and then starts again at 0. It only takes maps that
@@ -231,8 +248,10 @@ Collecting a log:
 - A log that's handed over has the number, size and checksum that were in the last answer. If all the
   pieces marked with those came from one log, it's that log, byte for byte, whatever other pieces came
   and in whatever order.
-- A meter only lets go of a log when it reads a receipt with that log's number, size and checksum. The
-  hub only makes a receipt for a log that its caller has confirmed, and only the last log that was
+- A meter only lets go of bytes when it reads a receipt with the number, size and checksum of its whole
+  log, or of the log as it stood at its latest answer. It then lets go of just those bytes, keeps any
+  others under the next number, and says which it did. It takes every such receipt that's legible.
+- The hub only makes a receipt for a log that its caller has confirmed, and only the last log that was
   handed over can be confirmed.
 - The hub doesn't hand over a meter's last confirmed log, until it restarts or forgets the meter.
 - Every collection ends, whatever the hub hears.
@@ -257,9 +276,9 @@ Adding to a log:
 - **Room counts only the stored plan.** While a meter reads an offer, it holds its old plan, the
   offer's bytes and the new plan. A command can take as much as the meter's limit. A meter has
   its log in one copy, but a piece's frame takes up to 4 KB more, and twice that as it's being made.
-  An addition asks for just the memory that its bytes need, but may have to move the log, which
-  takes a second copy for that moment. The hub keeps up to 64 KB of each meter's log, until that's
-  confirmed.
+  An addition asks for just the memory that its bytes need, and a receipt gives back what it frees,
+  but either may have to move the log, which takes a second copy for that moment. The hub keeps up to
+  64 KB of each meter's log, until that's confirmed.
 - **Noise can stop the fallback mode too.** Each bit goes on eight fixed carriers and slots. If mills
   and dimmers together drown all eight, frames are lost, even where maps would get through.
 - **Damage is checked for at run time,** by a CRC-16 on each header and 32 bits of an XXH64 on each
@@ -275,6 +294,7 @@ Adding to a log:
 - That a log built up by additions takes the same turns, soundings and time as one given whole.
 - That logs are told apart, and misplaced symbols noticed, when entries end in their own checksums.
 - When a collection gives up, and the counts in its ending.
+- That no byte is handed over under two numbers.
 - Both ends of a collection together, while frames are lost, damaged, delayed and repeated, logs
   grow, and stations restart. The proofs are about each end's own calls.
 - Turning errors into decibels, the table of how much quality each number of bits needs, and that a

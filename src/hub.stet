@@ -221,8 +221,8 @@ pub fn Hub.take_turn(edit self, meter: Address, start: Slot = 0) -> Turn fails N
   }
 }
 
-// Call this once the log is safely stored. It makes the receipt, which lets the meter drop the log.
-// If that's lost, the next collection sends it again.
+// Call this once the log is safely stored. It makes the receipt, which lets the meter drop those
+// bytes. If that's lost, the next collection sends it again, unless the log has grown.
 pub fn Hub.confirm(edit self, meter: Address, log: MeterLog, start: Slot = 0) -> Transmission
     fails NotHandedOver {
   claim succeeds == (LogId.of(log) is some(id) and (old self).last_handed_over(meter) == id)

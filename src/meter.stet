@@ -1,5 +1,5 @@
-// A meter's end of the link. All that it stores is one plan, one log, and the number of its latest
-// sounding.
+// A meter's end of the link. All that it stores is one plan, one log, that log's size at its latest
+// answer, and the number of its latest sounding.
 
 must not panic
 
@@ -44,9 +44,12 @@ pub type Meter {
   }
 
   // Only `keep` brings a log in, only `add_to_log` changes it, and only `receive` lets one go.
-  claim every pub method except [keep, add_to_log, receive] { identical(@held, old @held) }
+  claim every pub method except [keep, add_to_log, receive] { @log() == (old self).log() }
 
-  // Until then, a log keeps its number and every byte that it has had.
+  // Only an answer lets a receipt be for less than the whole log.
+  claim every pub method except [answer, receive] { @answered() == (old self).answered() }
+
+  // Until a receipt comes, a log keeps its number and every byte that it has had.
   claim every pub method except [receive] {
     if (old self).log() is some(earlier) {
       @log() is some(log)
@@ -55,14 +58,18 @@ pub type Meter {
     }
   }
 
-type HeldLog { log: MeterLog } where log.bytes.size <= max_log
+// `answered` is the log's size at the meter's latest answer. No more of it can have been handed
+// over under its number, so the rest is free to take another.
+type HeldLog { log: MeterLog, answered: LogSize? = none }
+  where (answered else 0) <= log.bytes.size <= max_log
 
 pub type MeterEvent =
   | command(List<u8>)
   | maps_changed
   | sounding_wanted
   | piece_wanted(PieceRequest)
-  | log_released(LogNumber)  // The hub's caller has stored it, and the meter can take the next.
+  | log_released(LogNumber)   // The hub's caller has stored it, and the meter can take the next.
+  | log_continued(LogNumber)  // Its start is stored, and the rest is now the log with this number.
 
 pub fn Meter.new(
   address: Address,
@@ -87,8 +94,8 @@ pub fn Meter.keep(edit self, take log: MeterLog) fails LogRefusal {
   @held = HeldLog { log }
 }
 
-// Adds bytes to the end of the meter's log, and returns how many more it has room for. A receipt
-// for the log as it was before is then stale, so the new bytes can't be dropped uncollected.
+// Adds bytes to the end of the meter's log, and returns how many more it has room for. If a
+// receipt then comes for the log as it was at the latest answer, these bytes stay as the next log.
 pub fn Meter.add_to_log(edit self, bytes: [u8]) -> LogSize fails AdditionRefusal {
   claim if (old self).log() is some(earlier) {
     if earlier.bytes.size + bytes.size > 65_535 {
@@ -120,6 +127,9 @@ fn HeldLog.add(edit self, bytes: [u8]) fails AdditionRefusal {
 }
 
 pub fn Meter.log(self) -> read MeterLog? { (try @held).log }
+
+// The size that the log had at the meter's latest answer, or none if it hasn't been in one.
+spec fn Meter.answered(self) -> LogSize? { @held?.answered }
 
 // Makes a frame that carries a reading, by the meter's plan if it has one. The frame has to go on
 // the wire in the slot `start`.
@@ -171,7 +181,8 @@ pub fn Meter.sound(edit self, start: Slot = 0) -> Transmission {
 pub fn Meter.answer(edit self, event: MeterEvent, start: Slot = 0) -> Transmission? {
   // A piece is from the log that the meter has now, and says which turn it answers.
   claim if event is :piece_wanted(request) {
-    identical(self, old self)
+    identical(self, Meter { ..old self, held: @held })
+      and @answered() == @log()?.bytes.size
       and result is some(sent)
       and sent.is_new(@address, :piece, start)
       and (sent.plan is none or identical(sent.plan, @plan))
@@ -183,13 +194,17 @@ pub fn Meter.answer(edit self, event: MeterEvent, start: Slot = 0) -> Transmissi
         answer.piece is none
       }
   } else {
-    result?.header.kind == if event is :sounding_wanted { some(Kind.sounding) } else { none }
+    @answered() == (old self).answered()
+      and result?.header.kind == if event is :sounding_wanted { some(Kind.sounding) } else { none }
   }
 
   match event {
     :sounding_wanted => @sound(start)
-    :piece_wanted(request) => @send_piece(request, start)
-    :command(_) | :maps_changed | :log_released(_) => none
+    :piece_wanted(request) => {
+      if edit @held is some(held) { held.answered = held.log.bytes.size }
+      @send_piece(request, start)
+    }
+    :command(_) | :maps_changed | :log_released(_) | :log_continued(_) => none
   }
 }
 
@@ -214,17 +229,18 @@ inline fn Meter.piece_for(self, request: PieceRequest, most: PieceSize) -> List<
 // Reads one frame. If it's refused, the rest of its symbols may be left unread.
 pub fn Meter.receive<S: Iterator of Symbol>(edit self, take signal: S) -> MeterEvent
     fails Refusal | S.Failure {
-  claim if fails or result is not :maps_changed | :log_released(_) { identical(self, old self) }
+  claim if fails or result is not :maps_changed | :log_released(_) | :log_continued(_) {
+    identical(self, old self)
+  }
+
   claim @latest_sounding == old @latest_sounding and @next_sounding == old @next_sounding
 
-  // Whatever the signal, it keeps its log unless it reads a receipt for that very log.
-  claim if succeeds and result is :log_released(number) {
+  // Whatever the signal, it keeps every byte unless it reads a receipt for a log that holds it.
+  claim if succeeds and result is :log_released(_) | :log_continued(_) {
     last frame.read_header returned header
       and header.kind == :receipt
       and last frame.read_in_fallback returned receipt
-      and (old self).is_released_by(receipt)
-      and (old self).log()?.number == number
-      and @log() is none
+      and @has_acted_on(receipt, before: old self, event: result)
       and identical(@plan, old @plan)
   } else {
     identical(@held, old @held)
@@ -287,7 +303,7 @@ pub fn Meter.receive<S: Iterator of Symbol>(edit self, take signal: S) -> MeterE
           if sent.payload() == request.encode() { succeeds and result == :piece_wanted(request) }
         }
       } else if sent.header.kind == :receipt {
-        succeeds == (old self).is_released_by(sent.payload())
+        succeeds == (old self).takes_receipt(sent.payload())
       } else if @can_hold(sent.payload()) {
         succeeds and result is :maps_changed and @holds(sent.payload())
       } else if @is_stale(sent.payload()) {
@@ -309,7 +325,7 @@ pub fn Meter.receive<S: Iterator of Symbol>(edit self, take signal: S) -> MeterE
       @accept_offer(payload)
       :maps_changed
     }
-    :receipt => :log_released(@accept_receipt(payload))
+    :receipt => @accept_receipt(payload)
     :piece_request =>
       :piece_wanted(PieceRequest.decode(payload) else fail Refusal.malformed(@address))
     :reading | :sounding | :piece => never
@@ -334,8 +350,35 @@ pub spec fn Meter.is_overfull(self, header: Header) -> Bool {
   }
 }
 
-pub spec fn Meter.is_released_by(self, receipt: [u8]) -> Bool {
-  @log() is some(log) and LogId.of(log) is some(id) and receipt == id.encode()
+// Whether this is the receipt for the log as it stood when it had this size.
+spec fn Meter.is_receipt_for(self, receipt: [u8], size: Int) -> Bool {
+  @log() is some(log)
+    and log.bytes.slice(0, size) is some(start)
+    and size <= 65_535
+    and receipt == LogId(log.number, start).encode()
+}
+
+pub spec fn Meter.takes_receipt(self, receipt: [u8]) -> Bool {
+  (@log() is some(log) and @is_receipt_for(receipt, log.bytes.size))
+    or (@answered() is some(size) and @is_receipt_for(receipt, size))
+}
+
+// Whether the meter has let go of just the bytes that the receipt is for, and the event says so.
+spec fn Meter.has_acted_on(self, receipt: [u8], before: Meter, event: MeterEvent) -> Bool {
+  earlier = before.log() else return false
+  @answered() is none and match event {
+    :log_released(number) => before.is_receipt_for(receipt, earlier.bytes.size)
+      and number == earlier.number
+      and @log() is none
+    :log_continued(number) => before.answered() is some(size)
+      and before.is_receipt_for(receipt, size)
+      and number == (earlier.number + 1) % (1 << 32)
+      and @log() is some(rest)
+      and rest.number == number
+      and not rest.bytes.is_empty()
+      and earlier.bytes.slice(size, earlier.bytes.size) == rest.bytes
+    else => false
+  }
 }
 
 pub spec fn Meter.holds(self, payload: [u8]) -> Bool {
@@ -392,17 +435,33 @@ fn Meter.accept_offer(edit self, payload: [u8]) fails Refusal {
   @plan = Frozen.of(offer.plan)
 }
 
-fn Meter.accept_receipt(edit self, payload: [u8]) -> LogNumber fails Refusal {
-  claim succeeds == (old self).is_released_by(payload)
+fn Meter.accept_receipt(edit self, payload: [u8]) -> MeterEvent fails Refusal {
+  claim succeeds == (old self).takes_receipt(payload)
   claim if succeeds {
-    @held is none and (old self).log()?.number == result
+    @has_acted_on(payload, before: old self, event: result)
   } else {
     identical(@held, old @held)
   }
 
   id = LogId.decode(payload) else fail :malformed(@address)
-  held = @held else fail :stale_receipt
-  if LogId.of(held.log) != id { fail :stale_receipt }
-  @held = none
-  id.number
+  edit held = @held else fail :stale_receipt
+  is_whole = id.size == held.log.bytes.size
+  if not is_whole and id.size != held.answered { fail :stale_receipt }
+  if id != LogId(held.log.number, held.log.bytes[..id.size]) { fail :stale_receipt }
+  if is_whole {
+    @held = none
+    return :log_released(id.number)
+  }
+
+  held.continue_after(id.size)
+  :log_continued(held.log.number)
+}
+
+fn HeldLog.continue_after(edit self, released: LogSize) {
+  require released <= @log.bytes.size
+
+  @answered = none
+  @log.number = @log.number +% 1
+  @log.bytes.remove_range(0, released)
+  @log.bytes.shrink_to_fit()
 }

@@ -200,7 +200,9 @@ test "a piece stops at the end of the log, and a meter with no log says so" {
 
 test "a meter answers a request for a sounding with a new one, and has no answer to other events" {
   var meter = meter_with_plan()
-  expect meter.answer(each(MeterEvent.maps_changed, :command([]), :log_released(1))) is none
+  expect meter.answer(
+    each(MeterEvent.maps_changed, :command([]), :log_released(1), :log_continued(2))
+  ) is none
   expect meter.answer(:sounding_wanted)?.header.kind == :sounding
   expect meter.next_sounding == 2 and meter.plan is none
 }

@@ -7,7 +7,7 @@
 //   8, 9    its size in the fallback mode  20 on     the piece's bytes
 //
 // A meter with no log answers with just the turn's number. The hub's choices are all in the
-// request, so a meter remembers nothing about a collection.
+// request, so a meter needn't remember how far a collection has got.
 
 must not panic
 

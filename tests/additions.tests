@@ -75,17 +75,11 @@ test "adding ignores the limit on commands, and leaves the maps and sounding num
   expect ending.outcome == :handed_over(log) and ending.soundings == 0
 }
 
-test "a log that grows after it's handed over outlasts the receipt, and is handed over again" {
+test "a log that grows after its receipt is lost is handed over again" {
   var site = Site()
   site.fetch(log_of(1, "ab"))
-  is_confirmed_first = each(true, false)
-  if is_confirmed_first { _ = site.hub.confirm(7, log_of(1, "ab")) }
+  _ = site.hub.confirm(7, log_of(1, "ab"))
   _ = site.meter.add_to_log("cd")
-  if not is_confirmed_first {
-    receipt = site.hub.confirm(7, log_of(1, "ab"), site.line.slot)
-    expect site.meter.receive(site.line.carry(receipt)) fails :stale_receipt
-  }
-
   expect site.collect().outcome == :handed_over(log_of(1, "abcd"))
   site.confirm(log_of(1, "abcd"))
 }

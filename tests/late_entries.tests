@@ -1,5 +1,5 @@
 // Entries that are added between a log's handover and its receipt.
-import mainslink { Hub, LogNumber, MeterLog, Transmission }
+import mainslink { Hub, LogNumber, MeterEvent, MeterLog, Transmission }
 import random
 import ./site { Site, drawn, log_of }
 
@@ -16,12 +16,69 @@ test "a log that's confirmed daily never fills, though an entry always comes bef
     stored.extend(log.bytes)
 
     _ = site.meter.add_to_log(todays[95])
-    _ = site.meter.receive(site.line.carry(site.hub.confirm(7, log, site.line.slot)))
+    receipt = site.hub.confirm(7, log, site.line.slot)
+    expect site.meter.receive(site.line.carry(receipt)) == :log_continued(u32(day + 1))
   }
 
   added = entries.flat_map(entry => entry)
   expect stored == added[..67_195]
   expect site.meter.log() == log_of(141, added[67_195..])
+}
+
+test "what was added before a receipt stays as the next log, which that receipt doesn't touch" {
+  var site = Site()
+  (first, rest) = each(
+    (log_of(1, "ab"), log_of(2, "cd")),
+    (log_of(4_294_967_295, "ab"), log_of(0, "ab")),
+    (log_of(1, ""), log_of(2, "x")),
+  )
+
+  site.fetch(first)
+  _ = site.meter.add_to_log(rest.bytes)
+  receipt = site.line.carry(site.hub.confirm(7, first, site.line.slot))
+  expect site.meter.receive(receipt) == :log_continued(rest.number)
+  expect site.meter.receive(receipt) fails :stale_receipt
+  expect site.meter.log() == rest
+
+  expect site.meter.add_to_log("e") == 65_534 - rest.bytes.size
+  expect site.collect().outcome == :handed_over(log_of(rest.number, concat([rest.bytes, "e"])))
+  expect site.meter.receive(receipt) fails :stale_receipt
+}
+
+test "a receipt is stale once the meter has answered with more, or has restarted" {
+  var site = Site()
+  site.fetch(log_of(1, "ab"))
+  kept = site.hub.confirm(7, log_of(1, "ab"))
+  _ = site.meter.add_to_log("cd")
+  expect site.collect().outcome == :handed_over(log_of(1, "abcd"))
+  expect site.meter.receive(site.line.carry(kept)) fails :stale_receipt
+  expect site.meter.log() == log_of(1, "abcd")
+  site.confirm(log_of(1, "abcd"))
+
+  site.restart_meter()
+  site.meter.keep(log_of(1, "abxy"))
+  expect site.meter.receive(site.line.carry(kept)) fails :stale_receipt
+}
+
+test "a receipt for another log of the size that the meter answered with is stale" {
+  var site = Site()
+  site.fetch(log_of(1, "ab"))
+  kept = site.hub.confirm(7, log_of(1, "ab"))
+  site.restart_meter()
+  site.fetch(log_of(1, "xy"))
+  _ = site.meter.add_to_log("z")
+  expect site.meter.receive(site.line.carry(kept)) fails :stale_receipt
+  expect site.meter.log() == log_of(1, "xyz")
+}
+
+test "if a log grows just as its receipt is sent again, that collection hands over the rest" {
+  var site = Site()
+  site.fetch(log_of(1, "ab"))
+  _ = site.hub.confirm(7, log_of(1, "ab"))
+  site.hub.collect(7)
+  expect site.take_turn() is none
+  _ = site.meter.add_to_log("cd")
+  expect site.finish().outcome == :handed_over(log_of(2, "cd"))
 }
 
 type Few = Int where 0 <= it <= 3
@@ -102,7 +159,13 @@ fn Ledger.note_handover(edit self, log: MeterLog) {
 
 fn Ledger.deliver(edit self, receipt: Receipt) {
   if @is_good(receipt) {
-    _ = @site.meter.receive(receipt.frame)
+    expect @site.meter.receive(receipt.frame)
+      == if receipt.log == @log() {
+        MeterEvent.log_released(@number)
+      } else {
+        :log_continued(@number +% 1)
+      }
+
     @release(receipt)
   } else {
     expect @site.meter.receive(receipt.frame) fails :stale_receipt

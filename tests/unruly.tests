@@ -27,10 +27,11 @@ type Step =
 type House {
   meter: Meter,
 
-  // Each log as it was given, and as each addition should have left it.
+  // Each log as it was given, and as each addition or receipt should have left it.
   given: List<MeterLog> = [],
   confirmed: List<MeterLog> = [],
   held_in_this_collection: List<MeterLog> = [],
+  at_latest_answer: MeterLog? = none,
   is_collecting: Bool = false,
   last_handed_over: MeterLog? = none,
   last_confirmed: MeterLog? = none,
@@ -80,10 +81,18 @@ fn House.hear(edit self, take heard: Recording) -> Transmission? {
 
   if event is :log_released(number) {
     expect before is some(log) and log.number == number and @confirmed.has(log)
+  } else if event is :log_continued(number) {
+    whole = before else panic("the meter had no log")
+    start = @at_latest_answer else panic("the meter hasn't answered with one")
+    rest = MeterLog { number: whole.number +% 1, bytes: whole.bytes[start.bytes.size..] }
+    expect @confirmed.has(start) and number == rest.number and @meter.log() == rest
+    @given.push(rest)
+    @held_in_this_collection.push(rest)
   } else {
     expect @meter.log() == before
   }
 
+  if event is :piece_wanted(_) { @at_latest_answer = before }
   @meter.answer(event)
 }
 
