@@ -170,9 +170,7 @@ test "the next collection carries on from where one gave up" {
   site.answers.clear()
   (ending, time) = site.collect_timed()
   expect ending.outcome == :handed_over(longest()) and ending.soundings == 0 and time < 5s
-
-  // Each answer has 20 bytes before its piece.
-  expect site.answers.sum(answer => answer.header.size - 20) == 65_535 - held
+  expect site.bytes_sent() == 65_535 - held
 }
 
 test "a restarted meter's new log isn't mixed with its old one of the same number and size" {

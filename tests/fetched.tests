@@ -1,6 +1,6 @@
 // The hub keeps the bytes that it has fetched.
 import mainslink { Ending }
-import ./site { Site, drawn, month }
+import ./site { Site, answer_overhead, drawn, month }
 
 test "starting a collection again keeps the piece that the hub has just taken" {
   var site = Site()
@@ -33,4 +33,59 @@ test "a collection that's started again refuses the answer to the last one's tur
   expect site.hub.receive(answer) fails :stale_answer(7)
   _ = site.hub.take_turn(7)
   expect site.hub.receive(answer) fails :stale_answer(7)
+}
+
+type Step = turn | unheard_turn | start_again | give_up | negotiate | reading
+
+// A collection of one log, and how many of its bytes have been in answers that the hub took.
+type Fetching { site: Site, taken: Size = 0, has_heard: Bool = false }
+
+fn Fetching.start(edit self) {
+  @site.hub.collect(7, patience: 10)
+  @has_heard = false
+}
+
+fn Fetching.take_turn(edit self, is_heard: Bool) {
+  match @site.hub.take_turn(7) {
+    :send(frame) => {
+      event = @site.meter.receive(frame) catch :stale_offer { return }
+      answer = @site.meter.answer(event) else return
+      if is_heard and @site.hub.receive(answer) is :answered(_) {
+        @taken += answer.header.size - answer_overhead
+        @has_heard = true
+      }
+    }
+    :ended(ending) => {
+      match ending.outcome {
+        :handed_over(log) =>
+          expect @has_heard and log == @site.meter.log() and log.bytes.size == @taken
+        :gave_up(held) => expect held == @taken
+        :nothing_new => panic("the meter has a log")
+      }
+
+      @start()
+    }
+  }
+}
+
+fn Fetching.take_step(edit self, step: Step) {
+  match step {
+    :turn => @take_turn(is_heard: true)
+    :unheard_turn => @take_turn(is_heard: false)
+    :start_again => @start()
+    :give_up => for _ in 0..=10 { @take_turn(is_heard: false) }
+    :negotiate => @site.negotiate()
+    :reading => _ = @site.hub.receive(@site.meter.send_in_fallback("1204.5 kWh"))
+  }
+}
+
+test "whatever its caller does between turns, the hub fetches each byte of a log just once" (
+  steps: [Step; 20],
+  is_long: Bool,
+) {
+  var fetching = Fetching { site: Site() }
+  fetching.site.meter.keep(drawn(1, if is_long { 9000 } else { 40 }))
+  fetching.start()
+  for step in steps { fetching.take_step(step) }
+  fetching.take_step(:give_up)
 }

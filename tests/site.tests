@@ -4,6 +4,9 @@ import mainslink {
 }
 import random
 
+// How many bytes an answer has before its piece.
+pub const answer_overhead = 20
+
 pub type Losses = nothing | everything | after(Duration) | by_maps | one_in_five(random.Rng)
 
 pub data Site {
@@ -100,6 +103,12 @@ pub fn Site.give_up_after(edit self, turns: Size) -> LogSize {
   :gave_up(held) = @finish().outcome else panic("the log takes more turns than that")
   @losses = :nothing
   held
+}
+
+// How many bytes of logs have been in the meter's answers.
+pub fn Site.bytes_sent(self) -> Int {
+  pieces = @answers.filter(answer => answer.header.kind == :piece)
+  pieces.sum(answer => answer.header.size - answer_overhead)
 }
 
 // Confirms a log and carries the receipt, which the meter has to act on.
