@@ -57,7 +57,8 @@
 - An ending counts the soundings that its collection asked for, even those that were lost.
 - After sending a receipt again, a collection asks the meter what it has. So it finds nothing new
   only once the meter has let the log go, and it collects the next log if the meter has one by then.
-- Starting a collection for a meter that's in one begins the counts again, and keeps the bytes.
+- Starting a collection for a meter that's in one begins the counts again, and keeps the bytes. It
+  hands nothing over until it has heard from the meter itself.
 - The last log that was handed over may be confirmed more than once, to get another receipt.
 - A meter refuses a receipt for a log that it doesn't have as `:stale_receipt`, even if it has just
   let that log go.

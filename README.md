@@ -244,7 +244,8 @@ Collecting a log:
 - Each piece that a meter sends is from the log that it has then, with that log's number, size and
   checksum.
 - Each turn makes the hub wait for an answer with that turn's number, and it only takes an answer that
-  it's waiting for. That no other call makes it wait for an earlier number isn't proved.
+  it's waiting for. That no other call makes it wait for an earlier number is only proved of
+  `hub.collect`, which leaves it waiting for none, and keeps all the bytes that it has.
 - A log that's handed over has the number, size and checksum that were in the last answer. If all the
   pieces marked with those came from one log, it's that log, byte for byte, whatever other pieces came
   and in whatever order.

@@ -4,7 +4,7 @@ must not panic
 
 import ./download { Download }
 import ./log { LogId, LogSize, MeterLog }
-import ./piece { Answer, PieceRequest, TurnNumber }
+import ./piece { Answer, Piece, PieceRequest, TurnNumber }
 import ./plan { PlanName }
 import ./tactics { Heard, Tactics }
 import ./tally { Patience, Tally }
@@ -17,6 +17,11 @@ pub type Collector {
   pub readonly last_confirmed: LogId? = none,
   collection: Collection? = none,
 }
+  // Any bytes that it holds are of the log that it last heard of, and that isn't the confirmed one.
+  claim if @download is some(download) {
+    download.id != @last_confirmed
+      and if @collection?.answer is some(answer) { answer.piece?.id == download.id }
+  }
 
 type Collection {
   tally: Tally,
@@ -54,8 +59,7 @@ pub spec fn Collector.answer(self) -> Answer? { @collection?.answer }
 
 // Whether all the bytes that it holds under that log's id are that log's own, in their own places.
 pub spec fn Collector.agrees_with(self, log: MeterLog) -> Bool {
-  (if @download is some(download) { download.agrees_with(log) })
-    and if @answer() is some(answer) { answer.agrees_with(log) }
+  if @download is some(download) { download.agrees_with(log) }
 }
 
 pub fn Collector.start(edit self, patience: Patience) {
@@ -85,8 +89,19 @@ pub fn Collector.hear(edit self, take answer: Answer, is_by_maps: Bool) -> Bool 
     :in_fallback(answer.piece?.bytes.size else 0)
   }
 
+  // The piece is kept at once, since this collection may be replaced before its next turn.
+  @download = with_piece(@download.take(), answer.piece, @last_confirmed)
   collection.answer = answer
   true
+}
+
+// Returns none if the meter has no log that's still wanted.
+fn with_piece(take earlier: Download?, answered: Piece?, confirmed: LogId?) -> Download? {
+  piece = try answered
+  if piece.id == confirmed { return none }
+  var download = earlier else Download(piece.id)
+  download.add(piece)
+  download
 }
 
 pub fn Collector.hear_sounding(edit self) {
@@ -124,7 +139,7 @@ pub fn Collector.take_turn(edit self, turn: TurnNumber, plan: PlanName?) -> Orde
   }
 
   var collection = try @collection.take()
-  if collection.answer is some(answer) and @take_in(answer) is some(outcome) {
+  if collection.answer is some(answer) and @outcome_of(answer) is some(outcome) {
     return end(outcome, collection.tally)
   }
 
@@ -154,16 +169,10 @@ fn Collection.next_order(edit self, turn: TurnNumber, offset: LogSize, plan: Pla
 }
 
 // Returns an outcome if this answer ends the collection.
-fn Collector.take_in(edit self, answer: Answer) -> Outcome? {
-  earlier = @download.take()
+fn Collector.outcome_of(edit self, answer: Answer) -> Outcome? {
   piece = answer.piece else return :nothing_new
-  if piece.id == @last_confirmed { return none }
-
-  var download = earlier else Download(piece.id)
-  download.add(piece)
-  log = download.finish()
-  @download = download
-  whole = try log
+  edit download = try @download
+  whole = try download.finish()
   @last_handed_over = piece.id
   :handed_over(whole)
 }

@@ -5,6 +5,7 @@ must not panic
 
 import ./band { Slot, Symbol, slots }
 import ./collector { Collector, Ending }
+import ./download { Download }
 import ./frame { Transmission }
 import ./header { Address, Header, header_size }
 import ./link { Link }
@@ -74,6 +75,8 @@ pub fn Hub.new(margin: Margin = 3, first_turn: TurnNumber = 0) -> Hub {
 pub fn Hub.link(self, meter: Address) -> read Link? { @links.get(meter) }
 
 spec fn Hub.collector(self, meter: Address) -> Collector? { @collectors.get(meter) }
+
+spec fn Hub.download(self, meter: Address) -> Download? { @collector(meter)?.download }
 
 spec fn Hub.last_handed_over(self, meter: Address) -> LogId? { @collector(meter)?.last_handed_over }
 
@@ -150,6 +153,10 @@ pub fn Hub.send(self, meter: Address, command: [u8], start: Slot = 0) -> Transmi
 // `patience` turns in a row that bring no more of the log.
 pub fn Hub.collect(edit self, meter: Address, patience: Patience = 40) {
   claim @turns_left(meter) is not none
+
+  // It keeps every byte, but has heard nothing from the meter, and takes no answer to an old turn.
+  claim identical(@download(meter), (old self).download(meter))
+  claim @answer(meter) is none and @open_turn(meter) is none
   claim identical(@links, old @links) and @has_same_collectors(old self, but: meter)
 
   @collectors.get_or_insert(meter, Collector()).start(patience)
