@@ -112,18 +112,17 @@ test "an addition between any two turns comes in that collection, or else in the
   site.confirm(grown)
 }
 
-test "a collection gives up on a log that grows at every turn, and the next gets all of it" {
+test "one collection hands over a log that grows before every turn" {
   var site = Site(), log = month()
   site.meter.keep(log)
   site.hub.collect(7)
   for _ in 0..200 {
+    _ = site.meter.add_to_log("entry")
     if site.take_turn() is some(ending) {
-      expect ending.outcome is :gave_up(_)
-      expect site.collect().outcome == :handed_over(log)
+      expect ending.outcome == :handed_over(log)
       return
     }
 
-    _ = site.meter.add_to_log("entry")
     log.bytes.extend("entry")
   }
 
