@@ -1,5 +1,5 @@
 // The hub keeps the bytes that it has fetched.
-import mainslink { Ending }
+import mainslink { Ending, MeterLog }
 import ./site { Site, answer_overhead, drawn, month }
 
 test "starting a collection again keeps the piece that the hub has just taken" {
@@ -35,14 +35,15 @@ test "a collection that's started again refuses the answer to the last one's tur
   expect site.hub.receive(answer) fails :stale_answer(7)
 }
 
-type Step = turn | unheard_turn | start_again | give_up | negotiate | reading
+type Step = turn | unheard_turn | add(u8) | start_again | give_up | negotiate | reading
 
-// A collection of one log, and how many of its bytes have been in answers that the hub took.
-type Fetching { site: Site, taken: Size = 0, has_heard: Bool = false }
+// A collection of one log. `taken` counts the bytes in the answers that the hub has taken, and
+// `heard_of` is the log as it stood at the last of those, if that was in this collection.
+type Fetching { site: Site, taken: Size = 0, heard_of: MeterLog? = none }
 
 fn Fetching.start(edit self) {
   @site.hub.collect(7, patience: 10)
-  @has_heard = false
+  @heard_of = none
 }
 
 fn Fetching.take_turn(edit self, is_heard: Bool) {
@@ -52,13 +53,12 @@ fn Fetching.take_turn(edit self, is_heard: Bool) {
       answer = @site.meter.answer(event) else return
       if is_heard and @site.hub.receive(answer) is :answered(_) {
         @taken += answer.header.size - answer_overhead
-        @has_heard = true
+        @heard_of = copy @site.meter.log()
       }
     }
     :ended(ending) => {
       match ending.outcome {
-        :handed_over(log) =>
-          expect @has_heard and log == @site.meter.log() and log.bytes.size == @taken
+        :handed_over(log) => expect log == @heard_of and log.bytes.size == @taken
         :gave_up(held) => expect held == @taken
         :nothing_new => panic("the meter has a log")
       }
@@ -72,6 +72,7 @@ fn Fetching.take_step(edit self, step: Step) {
   match step {
     :turn => @take_turn(is_heard: true)
     :unheard_turn => @take_turn(is_heard: false)
+    :add(size) => _ = @site.meter.add_to_log(drawn(0, size, seed: @taken).bytes)
     :start_again => @start()
     :give_up => for _ in 0..=10 { @take_turn(is_heard: false) }
     :negotiate => @site.negotiate()
@@ -79,7 +80,7 @@ fn Fetching.take_step(edit self, step: Step) {
   }
 }
 
-test "whatever its caller does between turns, the hub fetches each byte of a log just once" (
+test "whatever happens between turns, the hub fetches each byte of a growing log just once" (
   steps: [Step; 20],
   is_long: Bool,
 ) {
