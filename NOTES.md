@@ -1,10 +1,9 @@
 # Notes
 
 ## Open questions
-- **Should the hub keep the bytes that it has fetched when a log grows?** It doesn't, since nothing in
-  today's frames tells a log that has grown from another with the same number. So an addition makes a
-  collection start afresh, even one that would have carried on from one that gave up, and a log only
-  arrives if all of it gets through between two additions.
+- **Should the hub keep a confirmed log's bytes until the meter is known to have let them go?** It
+  drops them on `confirm`, to save memory. So if the receipt is lost and the log then grows, the next
+  collection fetches all of it again.
 
 ## Rules that must always hold
 1. No carrier is given more bits than its measured quality allows after the safety margin, in any
@@ -28,6 +27,8 @@
 14. An addition is taken whole or not at all, and one that's refused changes nothing.
 15. Adding never changes a log's number, or the bytes that were already in it.
 16. No receipt, however delayed or repeated, causes a byte to be handed over under two numbers.
+17. An addition costs the hub none of the bytes that it has fetched, during a collection or after one
+    that gave up.
 
 ## Other rules that a user would notice
 - The package works on one point for each carrier of each symbol. The modem chip below it does the
@@ -51,9 +52,11 @@
 - The hub answers any meter's sounding, and keeps what it learns until `forget`. It saves nothing
   across a restart.
 - A meter's slots are counted from its own mains, so it may be on any phase.
-- A collection also gives up if it has had to throw its bytes away and start afresh as many times as
-  its limit on idle turns. Otherwise a meter that kept adding to its log, or restarting with new
-  ones, could keep it going forever.
+- A collection also gives up if starting afresh has left it with fewer bytes as many times as its
+  limit on idle turns. Otherwise a meter that kept restarting with new logs could keep it going
+  forever.
+- If a restarted meter has a longer log with the same number, the hub almost always starts afresh at
+  the first answer. One time in 65,536, it only finds out once it has fetched the rest.
 - An ending counts the soundings that its collection asked for, even those that were lost.
 - After sending a receipt again, a collection asks the meter what it has. So it finds nothing new
   only once the meter has let the log go, and it collects the next log if the meter has one by then.

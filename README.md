@@ -108,8 +108,8 @@ fn main() {
   was handed over from that meter.
 - An `Ending` also has the collection's `turns` and `soundings`.
 - It gives up after 40 turns in a row that bring no more of the log, or as many as you choose from 10
-  to 1,000, as in `hub.collect(7, patience: 10)`. The next collection carries on from there, unless
-  the log has changed.
+  to 1,000, as in `hub.collect(7, patience: 10)`. The next collection carries on from there, even if
+  the log has grown.
 - Until you confirm a log, each collection hands it over again. If the receipt is lost, the next
   collection sends it again. A hub that has restarted or forgotten the meter hands the log over
   again, so be ready to be given one that you've stored.
@@ -153,9 +153,8 @@ fn main() {
   happens if the meter answers again before the receipt comes, as when that's lost. A receipt for less
   than the whole log is then refused as `:stale_receipt`. So when you store logs, don't skip one
   because you've seen its number: the longer one replaces the shorter.
-- An addition also makes the hub throw away the part that it has fetched, and start afresh. So a log
-  only arrives if all of it gets through between two additions. If the log keeps growing during a
-  collection, that may give up.
+- An addition costs the hub none of the bytes that it has fetched, so you can add at any time. What's
+  handed over is the log as it stood at the last answer.
 
 ### Numbering logs
 A meter moves on to the next number by itself, so count on from its numbers, and don't use a date or a
@@ -246,9 +245,13 @@ Collecting a log:
 - Each turn makes the hub wait for an answer with that turn's number, and it only takes an answer that
   it's waiting for. That no other call makes it wait for an earlier number is only proved of
   `hub.collect`, which leaves it waiting for none, and keeps all the bytes that it has.
-- A log that's handed over has the number, size and checksum that were in the last answer. If all the
-  pieces marked with those came from one log, it's that log, byte for byte, whatever other pieces came
-  and in whatever order.
+- A log that's handed over has the number, size and checksum that were in the last answer, which is
+  checked each time. If all the pieces marked with those came from one log, and any bytes that the hub
+  carried over from a shorter log were that log's start, it's that log, byte for byte, whatever other
+  pieces came and in whatever order.
+- Each request asks for what follows the hub's bytes, and a meter whose log begins with those sends the
+  piece that comes next. When the hub takes such a piece, of the same log or a longer one with its
+  number, it keeps that and all that it had, unless the log is the confirmed one.
 - A meter only lets go of bytes when it reads a receipt with the number, size and checksum of its whole
   log, or of the log as it stood at its latest answer. It then lets go of just those bytes, keeps any
   others under the next number, and says which it did. It takes every such receipt that's legible.

@@ -3,7 +3,7 @@
 must not panic
 
 import ./download { Download }
-import ./log { LogId, LogSize, MeterLog }
+import ./log { LogId, LogSize, MeterLog, max_log }
 import ./piece { Answer, Piece, PieceRequest, TurnNumber }
 import ./plan { PlanName }
 import ./tactics { Heard, Tactics }
@@ -50,6 +50,10 @@ pub type Order =
   | end(Ending)
 
 pub fn Collector.new() -> Collector { Collector {} }
+
+pub inline fn Collector.fetched(self) -> [u8] {
+  if @download is some(download) { download.bytes } else { [] }
+}
 
 pub spec fn Collector.turns_left(self) -> Int? { (try @collection).tally.turns_left() }
 
@@ -119,7 +123,7 @@ pub fn Collector.take_turn(edit self, turn: TurnNumber, plan: PlanName?) -> Orde
   }
 
   claim @answer() is none and (@collection is none or @open_turn() == turn)
-  claim if result is some(:ask(request)) { request.turn == turn }
+  claim if result is some(:ask(request)) { request.turn == turn and request.follows(@fetched()) }
   claim every log: MeterLog {
     if (old self).agrees_with(log) { @agrees_with(log) }
   }
@@ -143,12 +147,12 @@ pub fn Collector.take_turn(edit self, turn: TurnNumber, plan: PlanName?) -> Orde
     return end(outcome, collection.tally)
   }
 
-  held: LogSize = @download?.bytes.size else 0
+  held: LogSize = @fetched().size
   order = if collection.answer?.piece is some(piece) and piece.id == @last_confirmed {
     collection.tactics = Tactics()
     Order.send_receipt(piece.id)
   } else {
-    collection.next_order(turn, held, plan)
+    collection.next_order(turn, @fetched(), plan)
   }
 
   tally = collection.tally.with_turn(held, is_sounding: order is :ask_for_sounding)
@@ -157,12 +161,21 @@ pub fn Collector.take_turn(edit self, turn: TurnNumber, plan: PlanName?) -> Orde
   order
 }
 
-fn Collection.next_order(edit self, turn: TurnNumber, offset: LogSize, plan: PlanName?) -> Order {
+fn Collection.next_order(edit self, turn: TurnNumber, fetched: [u8], plan: PlanName?) -> Order {
+  require fetched.size <= max_log
+
   move = @tactics.next_move(@heard, @has_sounded, has_plan: plan is not none)
-  fallback_size = @tactics.fallback_size
+  request = PieceRequest {
+    turn,
+    offset: fetched.size,
+    plan,
+    fallback_size: @tactics.fallback_size,
+    start_check: piece.check_of(fetched),
+  }
+
   match move {
-    :ask_by_maps | :retry_by_maps => :ask(PieceRequest { turn, offset, plan, fallback_size })
-    :ask_in_fallback => :ask(PieceRequest { turn, offset, plan: none, fallback_size })
+    :ask_by_maps | :retry_by_maps => :ask(request)
+    :ask_in_fallback => :ask(PieceRequest { ..request, plan: none })
     :ask_for_sounding => :ask_for_sounding
     :offer_maps => :offer_maps
   }

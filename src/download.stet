@@ -10,19 +10,48 @@ pub type Download { pub readonly id: LogId, pub readonly bytes: List<u8> }
 
 pub fn Download.new(id: LogId) -> Download { Download { id, bytes: [] } }
 
-// Whether these are that log's first bytes, if they have its id.
-pub spec fn Download.agrees_with(self, log: MeterLog) -> Bool {
-  LogId.of(log) != @id or log.bytes.slice(0, @bytes.size) == @bytes
+spec fn Download.is_start_of(self, log: MeterLog) -> Bool {
+  log.bytes.slice(0, @bytes.size) == @bytes
 }
 
-// Adds a piece that comes next. A piece of another log starts the download afresh.
+// Whether these are that log's first bytes, if they have its id.
+pub spec fn Download.agrees_with(self, log: MeterLog) -> Bool {
+  LogId.of(log) != @id or @is_start_of(log)
+}
+
+// Whether the piece would pass these bytes off as that log's start, when they aren't.
+pub spec fn Download.is_misled_by(self, piece: Piece, log: MeterLog) -> Bool {
+  LogId.of(log) == piece.id
+    and piece.id.may_extend(@id)
+    and piece.offset > 0
+    and not @is_start_of(log)
+}
+
+// Whether the piece comes next, in the same log or in one that has the same number and is longer.
+pub spec fn Download.is_followed_by(self, piece: Piece) -> Bool {
+  piece.offset == @bytes.size
+    and (piece.id == @id or (piece.id.number == @id.number and piece.id.size > @id.size))
+}
+
+// Adds a piece that comes next, even if the log has grown. The download starts afresh for a piece
+// of another log, or one from the start, which is how a meter says that these bytes aren't its own.
 pub fn Download.add(edit self, piece: Piece) {
   claim @id == piece.id
+  claim if (old self).is_followed_by(piece) { @bytes == old @bytes + piece.bytes }
   claim every log: MeterLog {
-    if (old self).agrees_with(log) and piece.is_from(log) { @agrees_with(log) }
+    if (old self).agrees_with(log)
+        and piece.is_from(log)
+        and not (old self).is_misled_by(piece, log) {
+      @agrees_with(log)
+    }
   }
 
-  if piece.id != @id { self = Download(piece.id) }
+  if piece.offset > 0 and (piece.id == @id or piece.id.may_extend(@id)) {
+    @id = piece.id
+  } else {
+    self = Download(piece.id)
+  }
+
   if piece.offset == @bytes.size { @bytes.extend(piece.bytes) }
 }
 

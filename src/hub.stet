@@ -36,7 +36,7 @@ pub type Hub {
     every meter: Address { @turns_left(meter) == (old self).turns_left(meter) }
   }
 
-  // Bytes only come in by `receive`, and are never moved or put under another log's id.
+  // Only `receive` brings bytes in, moves them, or puts them under another id.
   claim every pub method except [receive] {
     every meter: Address, log: MeterLog {
       if (old self).agrees_with(meter, log) { @agrees_with(meter, log) }
@@ -189,11 +189,14 @@ pub fn Hub.take_turn(edit self, meter: Address, start: Slot = 0) -> Turn fails N
     @next_turn == (old @next_turn + 1) % (1 << 32) and @answer(meter) is none
   }
 
-  // A request has that number, and is one that a meter takes.
+  // A request has that number, asks for what follows the hub's bytes, and is one that a meter
+  // takes.
   claim if succeeds and result is :send(sent) {
     @open_turn(meter) == old @next_turn and match sent.header.kind {
       :piece_request => PieceRequest.decode(sent.payload()) is some(request)
         and request.turn == old @next_turn
+        and @collector(meter) is some(collector)
+        and request.follows(collector.fetched())
         and sent.payload() == request.encode()
       :sounding_request => sent.payload().is_empty()
       else => sent.header.kind is :offer | :receipt
@@ -295,10 +298,22 @@ pub fn Hub.receive<S: Iterator of Symbol>(edit self, take signal: S) -> HubEvent
       and @has_same_collectors(old self, but: meter)
   }
 
-  // So the hub holds no wrong byte of a log, unless that answer has one.
+  // If its piece comes next, the hub keeps that and all that it had, however the log has grown.
+  claim if succeeds and result is :answered(meter) and @answer(meter)?.piece is some(piece) {
+    if (old self).download(meter) is some(earlier) and earlier.is_followed_by(piece) {
+      piece.id == @last_confirmed(meter) or @download(meter)?.bytes == earlier.bytes + piece.bytes
+    }
+  }
+
+  // So the hub holds no wrong byte of a log, unless that answer has one, or carries on from bytes
+  // that aren't the log's.
   claim every meter: Address, log: MeterLog {
     is_answer_right = if succeeds and result == :answered(meter) {
-      @answer(meter) is some(answer) and answer.agrees_with(log)
+      @answer(meter) is some(answer)
+        and answer.agrees_with(log)
+        and not ((old self).download(meter) is some(earlier)
+          and answer.piece is some(piece)
+          and earlier.is_misled_by(piece, log))
     }
 
     if (old self).agrees_with(meter, log) and is_answer_right { @agrees_with(meter, log) }

@@ -189,7 +189,9 @@ pub fn Meter.answer(edit self, event: MeterEvent, start: Slot = 0) -> Transmissi
       and Answer.decode(sent.payload()) is some(answer)
       and answer.turn == request.turn
       and if @log() is some(log) {
-        answer.piece is some(piece) and piece.is_from(log)
+        answer.piece is some(piece)
+          and piece.is_from(log)
+          and piece.offset == offset_for(request, log)
       } else {
         answer.piece is none
       }
@@ -208,6 +210,10 @@ pub fn Meter.answer(edit self, event: MeterEvent, start: Slot = 0) -> Transmissi
   }
 }
 
+spec fn offset_for(request: PieceRequest, log: MeterLog) -> Int {
+  if request.follows(log.bytes.first_items(request.offset)) { request.offset } else { 0 }
+}
+
 fn Meter.send_piece(self, request: PieceRequest, start: Slot) -> Transmission {
   if @plan is some(plan) and plan.name() == request.plan {
     frame.by_plan(@address, plan, @piece_for(request, piece.size_by(plan)), start, :piece)
@@ -219,9 +225,11 @@ fn Meter.send_piece(self, request: PieceRequest, start: Slot) -> Transmission {
 inline fn Meter.piece_for(self, request: PieceRequest, most: PieceSize) -> List<u8> {
   held = @held else return copy piece.encode_no_log(request.turn)[..]
 
-  // The hub may be partway through a longer log, which the meter had before it restarted.
+  // The hub may be partway through another log, which the meter had before it restarted.
   log = held.log
-  offset = min(request.offset, log.bytes.size)
+  is_ours = log.bytes.slice(0, request.offset) is some(start)
+    and piece.check_of(start) == request.start_check
+  offset = if is_ours { request.offset } else { 0 }
   id = LogId(log.number, log.bytes)
   piece.encode(request.turn, id, offset, log.bytes[offset..].first_items(most))
 }
@@ -345,7 +353,7 @@ pub spec fn Meter.is_overfull(self, header: Header) -> Bool {
   header.meter == @address and match header.kind {
     :sounding_request => header.size > 0
     :receipt => header.size > 14
-    :piece_request => header.size > 10
+    :piece_request => header.size > 12
     else => false
   }
 }

@@ -116,7 +116,7 @@ test "a reading that's too long is refused in either mode" {
 }
 
 test "a frame that announces more than the hub ever puts in it is refused from its header" {
-  (kind, most) = each((Kind.sounding_request, 0), (Kind.receipt, 14), (Kind.piece_request, 10))
+  (kind, most) = each((Kind.sounding_request, 0), (Kind.receipt, 14), (Kind.piece_request, 12))
   symbols = frame.in_fallback(7, kind, List.filled(each(most + 1, 4095), u8(0)), 0).list()
   heard = Recording { symbols: symbols[..each(8, symbols.size)] }
   var meter = Meter(7, room: 3), other = Meter(8, room: 1, max_command: 0)
@@ -158,9 +158,10 @@ test "a meter lets go of a log for its own receipt, and for no other" {
   expect meter.receive(receipt_for(log)) fails :stale_receipt
 }
 
-// Returns the meter's answer, and whether it went by maps.
-fn ask(edit meter: Meter, offset: Int, plan: PlanName?) -> (Answer?, Bool) {
-  request = PieceRequest { turn: 5, offset, plan, fallback_size: 3 }
+// Asks for what follows these bytes. Returns the meter's answer, and whether it went by maps.
+fn ask(edit meter: Meter, fetched: [u8], plan: PlanName?) -> (Answer?, Bool) {
+  start_check = piece.check_of(fetched)
+  request = PieceRequest { turn: 5, offset: fetched.size, plan, fallback_size: 3, start_check }
   event = meter.receive(frame.in_fallback(7, :piece_request, request.encode(), 0))
   var sent = meter.answer(event, start: 9) else panic("a request is always answered")
   header = frame.read_header(edit sent)
@@ -183,19 +184,28 @@ test "a piece fills a frame by the named plan, and is short if the meter hasn't 
   var meter = meter_with_plan()
   log = log_of(1, List.filled_by(5000, at => u8(at % 251)))
   meter.keep(log)
-  expect ask(edit meter, 10, plan_with(1).name()) == (answer_with(log, 10, 4085), true)
-  expect ask(edit meter, 10, plan_with(2).name()) == (answer_with(log, 10, 13), false)
-  expect ask(edit meter, 10, none) == (answer_with(log, 10, 13), false)
+  expect ask(edit meter, log.bytes[..10], plan_with(1).name()) == (answer_with(log, 10, 4085), true)
+  expect ask(edit meter, log.bytes[..10], plan_with(2).name()) == (answer_with(log, 10, 13), false)
+  expect ask(edit meter, log.bytes[..10], none) == (answer_with(log, 10, 13), false)
 }
 
 test "a piece stops at the end of the log, and a meter with no log says so" {
   var meter = Meter(7, room: 1, max_command: 0)
-  expect ask(edit meter, 0, none).0 == Answer { turn: 5, piece: none }
+  expect ask(edit meter, "", none).0 == Answer { turn: 5, piece: none }
 
   log = log_of(1, "month")
   meter.keep(log)
-  expect ask(edit meter, 4, none).0 == answer_with(log, 4, 5)
-  expect ask(edit meter, each(5, 6, 65_535), none).0 == answer_with(log, 5, 5)
+  expect ask(edit meter, "mont", none).0 == answer_with(log, 4, 5)
+  expect ask(edit meter, "month", none).0 == answer_with(log, 5, 5)
+}
+
+test "a meter begins again from the start if the hub's bytes aren't its log's" {
+  var meter = Meter(7, room: 1)
+  log = log_of(1, "month")
+  meter.keep(log)
+  for fetched in ["w", "mouth", "months", "x".repeat(65_535)] {
+    expect ask(edit meter, fetched, none).0 == answer_with(log, 0, 3)
+  }
 }
 
 test "a meter answers a request for a sounding with a new one, and has no answer to other events" {

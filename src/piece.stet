@@ -1,16 +1,18 @@
 // How the hub asks for a piece of a log, and how the meter answers. Numbers are little-endian.
 //
-//   A request                              An answer
-//   0 to 3  the turn's number              0 to 3    the number of the turn that it answers
-//   4, 5    where the piece begins         4 to 17   the log's id
-//   6, 7    the name of a plan, or 0       18, 19    where the piece begins
-//   8, 9    its size in the fallback mode  20 on     the piece's bytes
+//   A request                                An answer
+//   0 to 3  the turn's number                0 to 3    the number of the turn that it answers
+//   4, 5    where the piece begins           4 to 17   the log's id
+//   6, 7    the name of a plan, or 0         18, 19    where the piece begins
+//   8, 9    its size in the fallback mode    20 on     the piece's bytes
+//   10, 11  a check of the bytes before it
 //
 // A meter with no log answers with just the turn's number. The hub's choices are all in the
 // request, so a meter needn't remember how far a collection has got.
 
 must not panic
 
+import xxh
 import ./header { max_payload }
 import ./log { LogId, LogSize, MeterLog }
 import ./plan { Plan, PlanName }
@@ -18,7 +20,7 @@ import ./plan { Plan, PlanName }
 // The hub numbers its turns, so that an answer can say which one it's for.
 pub type TurnNumber = u32
 
-pub const request_size = 10
+pub const request_size = 12
 const turn_size = 4
 const bytes_start = 20
 
@@ -32,13 +34,24 @@ const most_cycles = 32
 
 pub fn size_by(plan: Plan) -> PieceSize { min(most_cycles * plan.bits_per_cycle() / 8, max_piece) }
 
+// This tells a log that has grown from another with the same number. It's short, to fit in what
+// would be the padding of a request's last block. If it misses, the log's own checksum won't.
+pub fn check_of(start: [u8]) -> u16 { u16.wrap(xxh.xxh64(start)) }
+
 // A meter that has the named plan sends a piece by it. Any other sends up to `fallback_size` bytes
-// in the fallback mode.
+// in the fallback mode. The piece begins at `offset` if the log's bytes before that pass
+// `start_check`, and otherwise at 0.
 pub data PieceRequest {
   turn: TurnNumber,
   offset: LogSize,
   plan: PlanName?,
   fallback_size: PieceSize,
+  start_check: u16,
+}
+
+// Whether it asks for what follows these bytes.
+pub spec fn PieceRequest.follows(self, start: [u8]) -> Bool {
+  @offset == start.size and @start_check == u16.wrap(xxh.xxh64_spec(start, 0))
 }
 
 pub fn PieceRequest.encode(self) -> [u8; request_size] {
@@ -47,6 +60,7 @@ pub fn PieceRequest.encode(self) -> [u8; request_size] {
   bytes.store_le16(4, u16(@offset))
   bytes.store_le16(6, u16(@plan else 0))
   bytes.store_le16(8, u16(@fallback_size))
+  bytes.store_le16(10, @start_check)
   bytes
 }
 
@@ -57,6 +71,7 @@ pub fn PieceRequest.decode(bytes: [u8]) -> PieceRequest? {
     offset: bytes.load_le16(4),
     plan: PlanName.of(bytes.load_le16(6)),
     fallback_size: try PieceSize.of(bytes.load_le16(8)),
+    start_check: bytes.load_le16(10),
   }
 }
 

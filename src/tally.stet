@@ -18,7 +18,7 @@ pub type Tally {
   pub readonly held: LogSize = 0,
   pub readonly idle_turns: Size = 0,
 
-  // How often the hub has had to throw its bytes away, as when the meter's log changes. Without a
+  // How often the hub has been left with fewer bytes, as when the meter has another log. Without a
   // limit, a meter that kept restarting could bring more of some log forever.
   pub readonly fresh_starts: Size = 0,
 }

@@ -1,5 +1,7 @@
 // Logs that grow while they're being collected.
 import mainslink { MeterLog }
+import random
+import ../src/piece { check_of }
 import ./site { Site, drawn, log_of, month }
 
 // Collects while an entry comes at each interval, and starts again whenever a collection gives up.
@@ -58,4 +60,29 @@ test "a restarted meter's longer log isn't taken for the old one, grown" {
   expect site.give_up_after(turns: 2) == 8150
   site.restart_meter()
   site.fetch(drawn(1, 14_105, seed: 2))
+  expect site.bytes_sent() == 8150 + 14_105
+}
+
+// Returns other bytes of the same size, which a request's check can't tell from these.
+fn look_alike(start: [u8]) -> List<u8> {
+  var rng = random.new(2)
+  loop {
+    other = rng.bytes(start.size)
+    if check_of(other) == check_of(start) { return other }
+  }
+}
+
+test "a restarted meter's log isn't mixed with the old one, even if its start passes the check" {
+  var site = Site()
+  first = drawn(1, 100)
+  site.meter.keep(first)
+  expect site.give_up_after(turns: 1) == 32
+  site.restart_meter()
+  site.fetch(log_of(1, look_alike(first.bytes[..32]) + first.bytes))
+}
+
+test "a request's check takes no time on the wire" {
+  var site = Site()
+  site.hub.collect(7)
+  expect site.hub.take_turn(7) is :send(request) and (copy request).count() == 24
 }
