@@ -51,7 +51,7 @@ pub type Order =
 
 pub fn Collector.new() -> Collector { Collector {} }
 
-pub inline fn Collector.fetched(self) -> [u8] {
+inline fn Collector.fetched(self) -> [u8] {
   if @download is some(download) { download.bytes } else { [] }
 }
 
@@ -123,7 +123,10 @@ pub fn Collector.take_turn(edit self, turn: TurnNumber, plan: PlanName?) -> Orde
   }
 
   claim @answer() is none and (@collection is none or @open_turn() == turn)
-  claim if result is some(:ask(request)) { request.turn == turn and request.follows(@fetched()) }
+  claim if result is some(:ask(request)) {
+    request.turn == turn and request.follows(@download?.bytes else [])
+  }
+
   claim every log: MeterLog {
     if (old self).agrees_with(log) { @agrees_with(log) }
   }

@@ -19,10 +19,11 @@ pub spec fn Download.agrees_with(self, log: MeterLog) -> Bool {
   LogId.of(log) != @id or @is_start_of(log)
 }
 
-// Whether the piece would pass these bytes off as that log's start, when they aren't.
+// Whether the piece is from partway through that log, which is longer and doesn't begin with these.
 pub spec fn Download.is_misled_by(self, piece: Piece, log: MeterLog) -> Bool {
   LogId.of(log) == piece.id
-    and piece.id.may_extend(@id)
+    and piece.id.number == @id.number
+    and piece.id.size > @id.size
     and piece.offset > 0
     and not @is_start_of(log)
 }
@@ -46,7 +47,8 @@ pub fn Download.add(edit self, piece: Piece) {
     }
   }
 
-  if piece.offset > 0 and (piece.id == @id or piece.id.may_extend(@id)) {
+  may_have_grown = piece.id.number == @id.number and piece.id.size > @id.size
+  if piece.offset > 0 and (piece.id == @id or may_have_grown) {
     @id = piece.id
   } else {
     self = Download(piece.id)

@@ -195,8 +195,7 @@ pub fn Hub.take_turn(edit self, meter: Address, start: Slot = 0) -> Turn fails N
     @open_turn(meter) == old @next_turn and match sent.header.kind {
       :piece_request => PieceRequest.decode(sent.payload()) is some(request)
         and request.turn == old @next_turn
-        and @collector(meter) is some(collector)
-        and request.follows(collector.fetched())
+        and request.follows(@download(meter)?.bytes else [])
         and sent.payload() == request.encode()
       :sounding_request => sent.payload().is_empty()
       else => sent.header.kind is :offer | :receipt

@@ -35,11 +35,6 @@ pub fn LogId.of(log: MeterLog) -> LogId? {
   LogId(log.number, log.bytes)
 }
 
-// Whether this could be the other log, after an addition.
-pub fn LogId.may_extend(self, earlier: LogId) -> Bool {
-  @number == earlier.number and @size > earlier.size
-}
-
 pub const id_size = 14
 
 // Returns the three fields in order, each little-endian. A receipt's payload is just this.

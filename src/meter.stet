@@ -312,6 +312,7 @@ pub fn Meter.receive<S: Iterator of Symbol>(edit self, take signal: S) -> MeterE
         }
       } else if sent.header.kind == :receipt {
         succeeds == (old self).takes_receipt(sent.payload())
+          and if succeeds { result is :log_released(_) | :log_continued(_) }
       } else if @can_hold(sent.payload()) {
         succeeds and result is :maps_changed and @holds(sent.payload())
       } else if @is_stale(sent.payload()) {

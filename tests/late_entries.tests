@@ -31,6 +31,7 @@ test "what was added before a receipt stays as the next log, which that receipt 
     (log_of(1, "ab"), log_of(2, "cd")),
     (log_of(4_294_967_295, "ab"), log_of(0, "ab")),
     (log_of(1, ""), log_of(2, "x")),
+    (drawn(1, 65_534), log_of(2, "x")),
   )
 
   site.fetch(first)
