@@ -111,8 +111,8 @@ fn main() {
   to 1,000, as in `hub.collect(7, patience: 10)`. The next collection carries on from there, even if
   the log has grown.
 - Until you confirm a log, each collection hands it over again. If the receipt is lost, the next
-  collection sends it again. A hub that has restarted or forgotten the meter hands the log over
-  again, so be ready to be given one that you've stored.
+  collection sends it again, unless the log has grown. A hub that has restarted or forgotten the meter
+  hands the log over again, so be ready to be given one that you've stored.
 - You can take turns with several meters, and send readings, commands and negotiations between turns.
   An answer that comes after the next turn has begun is refused as `:stale_answer`.
 
@@ -158,7 +158,7 @@ fn main() {
 
 ### Numbering logs
 A meter moves on to the next number by itself, so count on from its numbers, and don't use a date or a
-count of your own.
+count of your own. A receipt can also come during a collection, so look at every event.
 
 | When | Do this |
 |-|-|
@@ -269,8 +269,9 @@ Adding to a log:
 
 ## Where the proofs stop
 - **A log is known by its number, size and checksum, and a turn by its number.** So reusing a log's
-  number can lose a log or mix two, and reusing a turn's can bring back an earlier log. "Collecting a
-  log" says how to avoid both.
+  number for the same contents can lose a log, and reusing a turn's can bring back an earlier one.
+  "Collecting a log" says how to avoid both. That different contents have different checksums is only
+  very likely: about one pair in 2^64 would share one by chance.
 - **An offer is matched to a sounding by its number alone.** If two soundings share one (see above),
   a stale offer can still overload a carrier.
 - **The hub takes an old sounding as new.** It then refuses the meter's readings by any other plan,
@@ -324,3 +325,5 @@ planning for it takes 0.1 ms.
 
 On the first example's line, collecting a month's log of 14,100 bytes takes 1.5 s with its first
 sounding. It takes 3.6 s if a new mill has spoiled the maps, and 27 s if no frame by maps arrives.
+For each piece, a meter hashes its log and the start that the hub has, which is at most 128 KB in all.
+At 2,800 m, 50,000 bytes take 19 minutes, with or without an entry every quarter of an hour.
