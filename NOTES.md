@@ -1,10 +1,5 @@
 # Notes
 
-## Open questions
-- **Should the hub keep a confirmed log's bytes until the meter is known to have let them go?** It
-  drops them on `confirm`, to save memory. So if the receipt is lost and the log then grows, the next
-  collection fetches all of it again.
-
 ## Rules that must always hold
 1. No carrier is given more bits than its measured quality allows after the safety margin, in any
    part of the mains cycle.
@@ -22,13 +17,12 @@
 11. A log that's handed over is, byte for byte, one that its meter held, as it was given or as an
     addition or a receipt left it, however frames were lost, damaged, delayed or repeated, whichever
     end restarted, and whatever checksums its bytes carry.
-12. A meter lets go of a byte only after the hub's caller has confirmed a log that holds it.
+12. A meter lets go of a byte only after the hub's caller has confirmed a log that holds it, and no
+    receipt, however delayed or repeated, causes a byte to be handed over under two numbers.
 13. Every collection ends, whatever is heard.
-14. An addition is taken whole or not at all, and one that's refused changes nothing.
-15. Adding never changes a log's number, or the bytes that were already in it.
-16. No receipt, however delayed or repeated, causes a byte to be handed over under two numbers.
-17. An addition costs the hub none of the bytes that it has fetched, during a collection or after one
-    that gave up.
+14. An addition is taken whole or not at all, and one that's refused changes nothing. It never changes
+    a log's number or the bytes that were already in it, and costs the hub none of the bytes that it
+    has fetched, during a collection or after one that gave up.
 
 ## Other rules that a user would notice
 - The package works on one point for each carrier of each symbol. The modem chip below it does the

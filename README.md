@@ -113,6 +113,8 @@ fn main() {
 - Until you confirm a log, each collection hands it over again. If the receipt is lost, the next
   collection sends it again, unless the log has grown. A hub that has restarted or forgotten the meter
   hands the log over again, so be ready to be given one that you've stored.
+- The hub drops a log's bytes when you confirm it, to save memory. So if the receipt is lost and the
+  log then grows, the next collection fetches all of it again, and not just what was added.
 - You can take turns with several meters, and send readings, commands and negotiations between turns.
   An answer that comes after the next turn has begun is refused as `:stale_answer`.
 
