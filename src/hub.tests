@@ -1,13 +1,15 @@
 import random
+import ../tests/site { Site }
 import ./band { carriers, slots }
 import ./meter { Meter }
 import ./signal { Recording }
 import ./tone_map { ToneMap }
 
 // These tests hand frames straight over, as a line with no noise would.
-fn agree(edit hub: Hub, edit meter: Meter) {
-  expect hub.receive(meter.sound()) == :sounded(meter.address)
-  expect meter.receive(hub.offer(meter.address)) == :maps_changed
+fn negotiated() -> (Hub, Meter) {
+  var site = Site { ..Site.quiet(room: 4), is_noiseless: true }
+  site.negotiate()
+  (site.hub, site.meter)
 }
 
 test "a fallback reading needs no introduction" {
@@ -18,8 +20,7 @@ test "a fallback reading needs no introduction" {
 }
 
 test "after a sounding and an offer, readings go by the plan" {
-  var hub = Hub(), meter = Meter(7, room: 4)
-  agree(edit hub, edit meter)
+  var (hub, meter) = negotiated()
   expect meter.plan?.bits_per_cycle() == 16 * 64 * 10
   expect hub.link(7)?.room == 4 and hub.link(7)?.margin == 3
   expect hub.receive(meter.send("12.5", start: each(0, 9)))
@@ -27,8 +28,7 @@ test "after a sounding and an offer, readings go by the plan" {
 }
 
 test "a frame that names an unknown map is refused" {
-  var hub = Hub(), meter = Meter(7, room: 4)
-  agree(edit hub, edit meter)
+  var (hub, meter) = negotiated()
   other_plan = Frozen.of(Plan.fit([ToneMap.of([2; carriers]); slots], 1))
   expect hub.receive(frame.by_plan(7, other_plan, "12.5", 0)) fails :unknown_map(7)
 
@@ -37,8 +37,7 @@ test "a frame that names an unknown map is refused" {
 }
 
 test "a hub that has forgotten a plan refuses it, and its offer puts the meter in the fallback mode" {
-  var hub = Hub(), meter = Meter(7, room: 4)
-  agree(edit hub, edit meter)
+  var (hub, meter) = negotiated()
   hub.forget(7)
   expect hub.receive(meter.send("12.5")) fails :unknown_map(7)
   expect meter.receive(hub.offer(7)) == :maps_changed
@@ -66,8 +65,8 @@ test "the hub's frames reach a meter, and its own echo is ignored" {
 }
 
 test "a frame that a different plan of the same name garbles fails the checksum" {
-  var hub = Hub(), meter = Meter(7, room: 4), rng = random.new(1)
-  agree(edit hub, edit meter)
+  var (hub, meter) = negotiated()
+  var rng = random.new(1)
   var bytes = (try meter.plan).encode()
   loop {
     bytes[slots + rng.below(32)] = u8(0x11 * rng.between(9, 10))
@@ -98,8 +97,8 @@ test "only the hub's own plan can carry a reading" (
   reading: Short,
   start: Slot,
 ) {
-  var hub = Hub(), meter = Meter(7, room: 4), rng = random.new(seed)
-  agree(edit hub, edit meter)
+  var (hub, meter) = negotiated()
+  var rng = random.new(seed)
   expect hub.receive(meter.send(reading, start)) is :reading(_)
 
   namesake = Frozen.of(namesake_of(try meter.plan, first, edit rng))

@@ -1,3 +1,4 @@
+import ../tests/site { log_of }
 import ./band { Bits, carriers, slots }
 import ./header { Kind }
 import ./piece { Answer, Piece }
@@ -123,8 +124,6 @@ test "a frame that announces more than the hub ever puts in it is refused from i
   expect meter.receive(heard) fails :malformed(7)
   expect other.receive(heard) fails :not_for_us
 }
-
-fn log_of(number: LogNumber, bytes: [u8]) -> MeterLog { MeterLog { number, bytes } }
 
 fn receipt_for(log: MeterLog) -> Transmission {
   id = LogId.of(log) else panic("the log isn't too long")

@@ -1,6 +1,6 @@
 // The hub keeps the bytes that it has fetched.
 import mainslink { Ending, MeterLog }
-import ./site { Site, answer_overhead, drawn, month }
+import ./site { Site, answer_overhead, drawn, drawn_bytes, month }
 
 test "starting a collection again keeps the piece that the hub has just taken" {
   var site = Site()
@@ -72,7 +72,7 @@ fn Fetching.take_step(edit self, step: Step) {
   match step {
     :turn => @take_turn(is_heard: true)
     :unheard_turn => @take_turn(is_heard: false)
-    :add(size) => _ = @site.meter.add_to_log(drawn(0, size, seed: @taken).bytes)
+    :add(size) => _ = @site.meter.add_to_log(drawn_bytes(size, seed: @taken))
     :start_again => @start()
     :give_up => for _ in 0..=10 { @take_turn(is_heard: false) }
     :negotiate => @site.negotiate()

@@ -1,7 +1,7 @@
 // Entries that are added between a log's handover and its receipt.
 import mainslink { Hub, LogNumber, MeterEvent, MeterLog, Transmission }
 import random
-import ./site { Site, drawn, log_of }
+import ./site { Site, drawn, drawn_bytes, log_of }
 
 test "a log that's confirmed daily never fills, though an entry always comes before the receipt" {
   var site = Site(), rng = random.new(1), stored = List<u8>()
@@ -176,7 +176,7 @@ fn Ledger.deliver(edit self, receipt: Receipt) {
 fn Ledger.take_step(edit self, step: Step) {
   match step {
     :add(size) => {
-      entry = drawn(0, [0, 1, 2, 40][size], seed: size).bytes
+      entry = drawn_bytes([0, 1, 2, 40][size], seed: size)
       @added.extend(entry)
       _ = @site.meter.add_to_log(entry)
     }

@@ -1,6 +1,7 @@
-// A hub and a meter on a noisy line, with a caller that carries a collection's frames.
+// A hub and a meter on a line, with a caller that carries their frames.
 import mainslink {
-  Dimmer, Ending, Hub, Line, LogNumber, LogSize, Meter, MeterLog, Mill, Recording, Transmission,
+  Dimmer, Ending, Hub, Line, LogNumber, LogSize, Margin, Meter, MeterLog, Mill, Reading, Recording,
+  Room, Transmission,
 }
 import random
 
@@ -15,31 +16,49 @@ pub data Site {
   line: Line,
   losses: Losses = :nothing,
 
+  // Frames then skip the line, so they arrive just as they were sent, and take no time.
+  is_noiseless: Bool = false,
+
   // The meter's answers so far, and those that the hub is to hear in place of its next.
   answers: List<Transmission> = [],
   substitutes: List<Transmission> = [],
 }
 
-pub fn Site.new(metres: u16 = 600, seed: Int = 1) -> Site {
-  var line = Line(metres, seed)
-  line.switch_on(:mill(Mill { khz: 42, decibels: 35 }))
-  line.switch_on(:dimmer(Dimmer { slot: 3, decibels: 32 }))
-  Site { hub: Hub(margin: 3), meter: Meter(7, room: 3), line }
+// The usual site, whose line runs past a mill and a dimmer.
+pub fn Site.new(metres: u16 = 600, seed: Int = 1, room: Room = 3, margin: Margin = 3) -> Site {
+  var site = Site.quiet(metres, seed, room, margin)
+  site.line.switch_on(:mill(Mill { khz: 42, decibels: 35 }))
+  site.line.switch_on(:dimmer(Dimmer { slot: 3, decibels: 32 }))
+  site
+}
+
+// A site whose line has only its background noise.
+pub fn Site.quiet(metres: u16 = 600, seed: Int = 1, room: Room = 3, margin: Margin = 3) -> Site {
+  Site { hub: Hub(margin), meter: Meter(7, room), line: Line(metres, seed) }
+}
+
+pub fn drawn_bytes(size: Size, seed: Int = 1) -> List<u8> {
+  var rng = random.new(seed)
+  rng.bytes(size)
 }
 
 pub fn log_of(number: LogNumber, bytes: [u8]) -> MeterLog { MeterLog { number, bytes } }
 
 pub fn drawn(number: LogNumber, size: Size, seed: Int = 1) -> MeterLog {
-  var rng = random.new(seed)
-  MeterLog { number, bytes: rng.bytes(size) }
+  log_of(number, drawn_bytes(size, seed))
 }
 
 pub fn month() -> MeterLog { drawn(1, 14_100) }
 
+// Returns the frame as it arrives.
+fn Site.carry(edit self, take frame: Transmission) -> Recording {
+  if @is_noiseless { Recording { symbols: (take frame).list() } } else { @line.carry(frame) }
+}
+
 // A frame that's lost still takes its time on the line.
-fn Site.carry(edit self, take frame: Transmission) -> Recording? {
+fn Site.carry_or_lose(edit self, take frame: Transmission) -> Recording? {
   is_by_maps = frame.header.plan is not none
-  heard = @line.carry(frame)
+  heard = @carry(frame)
   is_lost = match edit @losses {
     :nothing => false
     :everything => true
@@ -52,8 +71,19 @@ fn Site.carry(edit self, take frame: Transmission) -> Recording? {
 }
 
 pub fn Site.negotiate(edit self) {
-  expect @hub.receive(@line.carry(@meter.sound(@line.slot))) == :sounded(@meter.address)
-  expect @meter.receive(@line.carry(@hub.offer(@meter.address, @line.slot))) == :maps_changed
+  sounding = @carry(@meter.sound(@line.slot))
+  expect @hub.receive(sounding) == :sounded(@meter.address)
+  offer = @carry(@hub.offer(@meter.address, @line.slot))
+  expect @meter.receive(offer) == :maps_changed
+}
+
+// Sends a reading, and returns whether it arrived. It's never allowed to arrive changed.
+pub fn Site.delivers(edit self, bytes: [u8]) -> Bool {
+  heard = @carry(@meter.send(bytes, @line.slot))
+  event = @hub.receive(heard) catch _ { return false }
+  is_in_fallback = @meter.plan is none
+  expect event == :reading(Reading { meter: @meter.address, bytes, is_in_fallback })
+  true
 }
 
 // Makes the meter anew, with its saved sounding number.
@@ -67,12 +97,12 @@ pub fn Site.has_one_plan(self) -> Bool {
 
 fn Site.tell_meter(edit self, take frame: Transmission) {
   expect frame.header.plan is none
-  heard = @carry(frame) else return
+  heard = @carry_or_lose(frame) else return
   event = @meter.receive(heard) catch _ { return }
   answer = @meter.answer(event, @line.slot) else return
   @answers.push(answer)
   sent = if @substitutes.is_empty() { answer } else { @substitutes.remove(0) }
-  _ = @hub.receive(@carry(sent) else return) catch _ {}
+  _ = @hub.receive(@carry_or_lose(sent) else return) catch _ {}
 }
 
 pub fn Site.take_turn(edit self) -> Ending? {

@@ -1,7 +1,7 @@
 // Two meters' logs are collected while frames are lost, damaged, delayed or repeated, the logs
 // grow, and both ends restart.
 import mainslink { Hub, Meter, MeterLog, Recording, Symbol, Transmission }
-import ./site { drawn }
+import ./site { drawn, drawn_bytes }
 
 // There are few of each, so that logs often share a number, a size or their contents.
 type Few = Int where 0 <= it <= 1
@@ -155,7 +155,7 @@ fn Village.take_step(edit self, step: Step) {
       house.given.push(log)
       house.held_in_this_collection.push(log)
     }
-    :add(which, length, seed) => @houses[which].add(drawn(0, sizes[length], seed).bytes)
+    :add(which, length, seed) => @houses[which].add(drawn_bytes(sizes[length], seed))
     :turn(which, fate, answers_fate) => _ = @take_turn(which, fate, answers_fate)
     :good_turns(which, length) => for _ in 0..=2 * length {
       if not @take_turn(which, :arrives, :arrives) { break }
