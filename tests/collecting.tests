@@ -1,7 +1,7 @@
 // Collections of logs, through the package's public names.
-import mainslink { Ending, Hub, LogSize, Meter, MeterLog, Mill, NoCollection }
+import mainslink { Ending, Hub, Meter, MeterLog, Mill, NoCollection }
 import random
-import ./site { Site, drawn, month }
+import ./site { Losses, Site, drawn, month }
 
 test "a log comes whole, whatever its size" {
   var site = Site()
@@ -76,7 +76,7 @@ test "a collection ends even if the meter keeps restarting with new logs" {
   var site = Site()
   site.hub.collect(7)
   for restarts in 0..100 {
-    site.meter = Meter(7, room: 3, first_sounding: site.meter.next_sounding)
+    site.restart_meter()
     site.meter.keep(drawn(1, 14_100, seed: restarts))
     for _ in 0..2 {
       ending = site.take_turn() else continue
@@ -153,36 +153,31 @@ test "by a slow plan, no turn takes much longer than a sounding" {
 
 fn longest() -> MeterLog { drawn(1, 65_535) }
 
-// Returns how many bytes the hub has, when the line has died 1.5 s into the longest log.
-fn give_up_partway(edit site: Site) -> LogSize {
-  site.negotiate()
-  site.meter.keep(longest())
-  site.losses = :after(site.line.elapsed + 1.5s)
-  :gave_up(held) = site.collect().outcome else panic("the log takes longer than that")
-  expect 0 < held < 65_535
-  site.losses = :nothing
-  held
-}
-
 test "the next collection carries on from where one gave up" {
   var site = Site()
-  held = give_up_partway(edit site)
+  site.negotiate()
+  site.meter.keep(longest())
+  expect site.give_up_after(turns: 8, losing: each(Losses.everything, :answers)) == 32_600
   site.answers.clear()
   (ending, time) = site.collect_timed()
   expect ending.outcome == :handed_over(longest()) and ending.soundings == 0 and time < 5s
-  expect site.bytes_sent() == 65_535 - held
+  expect site.bytes_sent() == 65_535 - 32_600
 }
 
 test "a restarted meter's new log isn't mixed with its old one of the same number and size" {
   var site = Site()
-  _ = give_up_partway(edit site)
-  site.meter = Meter(7, room: 3, first_sounding: site.meter.next_sounding)
+  site.negotiate()
+  site.meter.keep(longest())
+  expect site.give_up_after(turns: 8, losing: each(Losses.everything, :answers)) == 32_600
+  site.restart_meter()
   site.fetch(drawn(1, each(65_535, 470, 0), seed: 2))
 }
 
 test "a new hub collects the log that the old one gave up on" {
   var site = Site()
-  _ = give_up_partway(edit site)
+  site.negotiate()
+  site.meter.keep(longest())
+  expect site.give_up_after(turns: 8, losing: each(Losses.everything, :answers)) == 32_600
   site.hub = Hub(margin: 3)
   expect site.collect().outcome == :handed_over(longest())
 }

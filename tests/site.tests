@@ -8,7 +8,7 @@ import random
 // How many bytes an answer has before its piece.
 pub const answer_overhead = 20
 
-pub type Losses = nothing | everything | after(Duration) | by_maps | one_in_five(random.Rng)
+pub type Losses = nothing | everything | answers | by_maps | one_in_five(random.Rng)
 
 pub data Site {
   hub: Hub,
@@ -57,13 +57,13 @@ fn Site.carry(edit self, take frame: Transmission) -> Recording {
 
 // A frame that's lost still takes its time on the line.
 fn Site.carry_or_lose(edit self, take frame: Transmission) -> Recording? {
-  is_by_maps = frame.header.plan is not none
+  header = frame.header
   heard = @carry(frame)
   is_lost = match edit @losses {
     :nothing => false
     :everything => true
-    :after(time) => @line.elapsed > time
-    :by_maps => is_by_maps
+    :answers => header.kind.is_from_meter
+    :by_maps => header.plan is not none
     :one_in_five(rng) => rng.below(5) == 0
   }
 
@@ -125,11 +125,11 @@ pub fn Site.collect(edit self) -> Ending {
   @finish()
 }
 
-// Starts a collection, and loses every frame after these turns. Returns the bytes that it keeps.
-pub fn Site.give_up_after(edit self, turns: Size) -> LogSize {
+// Starts a collection, and loses frames after these turns. Returns how many bytes the hub keeps.
+pub fn Site.give_up_after(edit self, turns: Size, take losing: Losses = :everything) -> LogSize {
   @hub.collect(@meter.address)
   for _ in 0..turns { expect @take_turn() is none }
-  @losses = :everything
+  @losses = losing
   :gave_up(held) = @finish().outcome else panic("the log takes more turns than that")
   @losses = :nothing
   held
