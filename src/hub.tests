@@ -7,7 +7,7 @@ import ./tone_map { ToneMap }
 
 // These tests hand frames straight over, as a line with no noise would.
 fn negotiated() -> (Hub, Meter) {
-  var site = Site { ..Site.quiet(room: 4), is_noiseless: true }
+  var site = Site.noiseless(room: 4)
   site.negotiate()
   (site.hub, site.meter)
 }

@@ -1,6 +1,6 @@
 // The hub keeps the bytes that it has fetched.
 import mainslink { Ending, MeterLog }
-import ./site { Site, answer_overhead, drawn, drawn_bytes, month }
+import ./site { Site, drawn, drawn_bytes, month }
 
 test "starting a collection again keeps the piece that the hub has just taken" {
   var site = Site()
@@ -46,15 +46,13 @@ fn Fetching.start(edit self) {
   @heard_of = none
 }
 
-fn Fetching.take_turn(edit self, is_heard: Bool) {
-  match @site.hub.take_turn(7) {
-    :send(frame) => {
-      event = @site.meter.receive(frame) catch :stale_offer { return }
-      answer = @site.meter.answer(event) else return
-      if is_heard and @site.hub.receive(answer) is :answered(_) {
-        @taken += answer.header.size - answer_overhead
-        @heard_of = copy @site.meter.log()
-      }
+fn Fetching.check_turn(edit self, is_heard: Bool) {
+  @site.losses = if is_heard { :nothing } else { :answers }
+  match @site.carry_turn() {
+    :exchanged(exchange) => {
+      expect exchange.refusal is none or exchange.refusal == :stale_offer
+      @taken += exchange.bytes_taken else return
+      @heard_of = copy @site.meter.log()
     }
     :ended(ending) => {
       match ending.outcome {
@@ -70,12 +68,17 @@ fn Fetching.take_turn(edit self, is_heard: Bool) {
 
 fn Fetching.take_step(edit self, step: Step) {
   match step {
-    :turn => @take_turn(is_heard: true)
-    :unheard_turn => @take_turn(is_heard: false)
+    :turn => @check_turn(is_heard: true)
+    :unheard_turn => @check_turn(is_heard: false)
     :add(size) => _ = @site.meter.add_to_log(drawn_bytes(size, seed: @taken))
     :start_again => @start()
-    :give_up => for _ in 0..=10 { @take_turn(is_heard: false) }
-    :negotiate => @site.negotiate()
+    :give_up => for _ in 0..=10 { @check_turn(is_heard: false) }
+    :negotiate => {
+      // This goes over the line, so that its plan differs from one that a collection agrees.
+      @site.is_noiseless = false
+      @site.negotiate()
+      @site.is_noiseless = true
+    }
     :reading => _ = @site.hub.receive(@site.meter.send_in_fallback("1204.5 kWh"))
   }
 }
@@ -84,7 +87,7 @@ test "whatever happens between turns, the hub fetches each byte of a growing log
   steps: [Step; 20],
   is_long: Bool,
 ) {
-  var fetching = Fetching { site: Site() }
+  var fetching = Fetching { site: Site.noiseless() }
   fetching.site.meter.keep(drawn(1, if is_long { 9000 } else { 40 }))
   fetching.start()
   for step in steps { fetching.take_step(step) }

@@ -1,7 +1,7 @@
 // Entries that are added between a log's handover and its receipt.
 import mainslink { Hub, LogNumber, MeterEvent, MeterLog, Transmission }
 import random
-import ./site { Site, drawn, drawn_bytes, log_of }
+import ./site { Exchange, Site, drawn, drawn_bytes, log_of }
 
 test "a log that's confirmed daily never fills, though an entry always comes before the receipt" {
   var site = Site(), rng = random.new(1), stored = List<u8>()
@@ -121,20 +121,18 @@ fn Ledger.is_good(self, receipt: Receipt) -> Bool {
 }
 
 // Each turn's frames arrive, or else the hub hears no answer.
-fn Ledger.take_turn(edit self, is_heard: Bool) {
+fn Ledger.check_turn(edit self, is_heard: Bool) {
   if not @is_collecting { @site.hub.collect(7) }
   @is_collecting = true
-  match @site.hub.take_turn(7) {
-    :send(frame) => {
-      if frame.header.kind == :receipt {
-        last = @receipts.last() else panic("only a confirmed log has a receipt")
-        return @deliver(Receipt { ..last, frame })
-      }
-
-      event = @site.meter.receive(frame) catch :stale_offer { return }
-      answer = @site.meter.answer(event) else return
-      if event is :piece_wanted(_) { @at_latest_answer = @log() }
-      if is_heard { _ = @site.hub.receive(answer) }
+  @site.losses = if is_heard { :nothing } else { :answers }
+  match @site.carry_turn() {
+    :exchanged(exchange) if exchange.frame.header.kind == :receipt => {
+      last = @receipts.last() else panic("only a confirmed log has a receipt")
+      @check_receipt(last, exchange)
+    }
+    :exchanged(exchange) => {
+      expect exchange.refusal is none or exchange.refusal == :stale_offer
+      if exchange.event is some(:piece_wanted(_)) { @at_latest_answer = @log() }
     }
     :ended(ending) => {
       @is_collecting = false
@@ -158,18 +156,14 @@ fn Ledger.note_handover(edit self, log: MeterLog) {
   @last_handed_over = (log, end)
 }
 
-fn Ledger.deliver(edit self, receipt: Receipt) {
+fn Ledger.check_receipt(edit self, receipt: Receipt, exchange: Exchange) {
   if @is_good(receipt) {
-    expect @site.meter.receive(receipt.frame)
-      == if receipt.log == @log() {
-        MeterEvent.log_released(@number)
-      } else {
-        :log_continued(@number +% 1)
-      }
-
+    is_whole = receipt.log == @log()
+    due: MeterEvent = if is_whole { :log_released(@number) } else { :log_continued(@number +% 1) }
+    expect exchange.event == due
     @release(receipt)
   } else {
-    expect @site.meter.receive(receipt.frame) fails :stale_receipt
+    expect exchange.refusal == :stale_receipt
   }
 }
 
@@ -180,16 +174,18 @@ fn Ledger.take_step(edit self, step: Step) {
       @added.extend(entry)
       _ = @site.meter.add_to_log(entry)
     }
-    :turn(is_heard) => @take_turn(is_heard)
+    :turn(is_heard) => @check_turn(is_heard)
     :collect => {
-      @take_turn(is_heard: true)
-      while @is_collecting { @take_turn(is_heard: true) }
+      @check_turn(is_heard: true)
+      while @is_collecting { @check_turn(is_heard: true) }
     }
     :confirm => if @last_handed_over is some((log, end)) {
       @receipts.push(Receipt { frame: @site.hub.confirm(7, log), log, end })
     }
     :deliver(age) => if not @receipts.is_empty() {
-      @deliver(@receipts[max(@receipts.size - 1 - age, 0)])
+      receipt = @receipts[max(@receipts.size - 1 - age, 0)]
+      exchange = @site.exchange(receipt.frame)
+      @check_receipt(receipt, exchange)
     }
     :restart_hub => {
       @site.hub = Hub(first_turn: @site.hub.next_turn)
@@ -203,7 +199,7 @@ test "a meter lets go of just what was confirmed, and no byte is handed over und
   steps: [Step; 60],
   first_number: LogNumber,
 ) {
-  var ledger = Ledger { site: Site(), number: first_number }
+  var ledger = Ledger { site: Site.noiseless(), number: first_number }
   ledger.site.meter.keep(ledger.log())
   for step in steps {
     ledger.take_step(step)

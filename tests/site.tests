@@ -1,12 +1,12 @@
 // A hub and a meter on a line, with a caller that carries their frames.
 import mainslink {
-  Dimmer, Ending, Hub, Line, LogNumber, LogSize, Margin, Meter, MeterLog, Mill, Reading, Recording,
-  Room, Transmission,
+  Dimmer, Ending, Hub, Line, LogNumber, LogSize, Margin, Meter, MeterEvent, MeterLog, Mill, Reading,
+  Recording, Refusal, Room, Transmission,
 }
 import random
 
 // How many bytes an answer has before its piece.
-pub const answer_overhead = 20
+const answer_overhead = 20
 
 pub type Losses = nothing | everything | answers | by_maps | one_in_five(random.Rng)
 
@@ -36,6 +36,8 @@ pub fn Site.new(metres: u16 = 600, seed: Int = 1, room: Room = 3, margin: Margin
 pub fn Site.quiet(metres: u16 = 600, seed: Int = 1, room: Room = 3, margin: Margin = 3) -> Site {
   Site { hub: Hub(margin), meter: Meter(7, room), line: Line(metres, seed) }
 }
+
+pub fn Site.noiseless(room: Room = 3) -> Site { Site { ..Site(room: room), is_noiseless: true } }
 
 pub fn drawn_bytes(size: Size, seed: Int = 1) -> List<u8> {
   var rng = random.new(seed)
@@ -95,23 +97,45 @@ pub fn Site.has_one_plan(self) -> Bool {
   @meter.plan is some(plan) and plan.encode() == @hub.link(@meter.address)?.plan?.encode()
 }
 
-fn Site.tell_meter(edit self, take frame: Transmission) {
-  expect frame.header.plan is none
-  heard = @carry_or_lose(frame) else return
-  event = @meter.receive(heard) catch _ { return }
-  answer = @meter.answer(event, @line.slot) else return
-  @answers.push(answer)
-  sent = if @substitutes.is_empty() { answer } else { @substitutes.remove(0) }
-  _ = @hub.receive(@carry_or_lose(sent) else return) catch _ {}
+// What came of one of the hub's frames.
+pub data Exchange {
+  frame: Transmission,
+
+  // What the meter made of it, and why either end refused a frame.
+  event: MeterEvent? = none,
+  refusal: Refusal? = none,
+
+  // The size of the meter's piece, if the hub took one.
+  bytes_taken: Int? = none,
 }
 
-pub fn Site.take_turn(edit self) -> Ending? {
-  match @hub.take_turn(@meter.address, @line.slot) {
-    :send(frame) => @tell_meter(frame)
-    :ended(ending) => return ending
-  }
+// Carries one of the hub's frames to the meter, and any answer back.
+pub fn Site.exchange(edit self, frame: Transmission) -> Exchange {
+  expect frame.header.plan is none
+  heard = @carry_or_lose(frame) else return Exchange { frame }
+  event = @meter.receive(heard) catch refusal { return Exchange { frame, refusal } }
+  answer = @meter.answer(event, @line.slot) else return Exchange { frame, event }
+  @answers.push(answer)
 
-  none
+  sent = if @substitutes.is_empty() { answer } else { @substitutes.remove(0) }
+  size = sent.header.size - answer_overhead
+  heard_back = @carry_or_lose(sent) else return Exchange { frame, event }
+  at_hub = @hub.receive(heard_back) catch refusal { return Exchange { frame, event, refusal } }
+  Exchange { frame, event, bytes_taken: if at_hub is :answered(_) { size } else { none } }
+}
+
+pub type CarriedTurn = exchanged(Exchange) | ended(Ending)
+
+pub fn Site.carry_turn(edit self) -> CarriedTurn {
+  match @hub.take_turn(@meter.address, @line.slot) {
+    :send(frame) => :exchanged(@exchange(frame))
+    :ended(ending) => :ended(ending)
+  }
+}
+
+// Like `carry_turn`, for a test that only cares whether the collection has ended.
+pub fn Site.take_turn(edit self) -> Ending? {
+  if @carry_turn() is :ended(ending) { ending } else { none }
 }
 
 pub fn Site.finish(edit self) -> Ending {
