@@ -20,7 +20,7 @@ type Step =
 // Here a sounding is known by its place in `soundings`, and not by anything on the wire.
 type KeptOffer { frame: Transmission, answers: Size? }
 
-type Village {
+type Negotiations {
   hub: Hub,
   meter: Meter,
   soundings: List<Recording> = [],
@@ -29,7 +29,7 @@ type Village {
   last_heard: Size? = none,
 }
 
-fn Village.take_step(edit self, step: Step) {
+fn Negotiations.take_step(edit self, step: Step) {
   match step {
     :make_sounding(khz) => {
       var line = Line(600, seed: @soundings.size)
@@ -62,7 +62,7 @@ fn Village.take_step(edit self, step: Step) {
   }
 }
 
-fn Village.deliver(edit self, offer: KeptOffer) {
+fn Negotiations.deliver(edit self, offer: KeptOffer) {
   if offer.answers is none or offer.answers == @last_made {
     expect @meter.receive(offer.frame) == :maps_changed
     expect (@meter.plan is none) == (offer.answers is none)
@@ -74,20 +74,21 @@ fn Village.deliver(edit self, offer: KeptOffer) {
 }
 
 // What a hub makes of the meter's latest sounding, if that's all that it has heard.
-fn Village.latest_plan(self) -> List<u8>? {
+fn Negotiations.latest_plan(self) -> List<u8>? {
   var hub = Hub()
   _ = hub.receive(@soundings[try @last_made])
   hub.link(7)?.plan?.encode()
 }
 
 test "a meter only holds maps from its latest sounding" (steps: [Step; 10], room: Room) {
-  var village = Village { hub: Hub(), meter: Meter(7, room) }
-  village.take_step(:negotiate(42))
+  var negotiations = Negotiations { hub: Hub(), meter: Meter(7, room) }
+  negotiations.take_step(:negotiate(42))
   for step in steps {
-    village.take_step(step)
-    expect village.meter.plan is none or village.meter.plan?.encode() == village.latest_plan()
+    negotiations.take_step(step)
+    expect negotiations.meter.plan is none
+      or negotiations.meter.plan?.encode() == negotiations.latest_plan()
   }
 
   // Whatever went before, this leaves both ends with the same plan.
-  village.take_step(:negotiate(63))
+  negotiations.take_step(:negotiate(63))
 }

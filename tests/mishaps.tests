@@ -1,13 +1,13 @@
 // Two meters and a hub share a wire, while frames are lost, repeated or mangled and stations
 // restart.
-import mainslink { Hub, Meter, Recording, Room, Slot, Symbol, Transmission, carriers, slots }
+import mainslink { Hub, Meter, Recording, Room, Slot, Symbol, slots }
+import ./wire { Fate, Wire }
 
 type Which = Int where 0 <= it <= 1
 
 // Chooses how bad the line is during a sounding, so that different soundings lead to different
 // plans.
 type Weather = Int where 0 <= it <= 3
-type Fate = arrives | lost | cut(u8) | hit(u8, Symbol)
 
 type Step =
   | sound(Which, Weather, Fate)
@@ -18,19 +18,7 @@ type Step =
   | restart_hub
   | restart_meter(Which)
 
-type Village { hub: Hub, meters: [Meter; 2], old_offers: List<Recording> = [] }
-
-fn after(take frame: Transmission, fate: Fate) -> Recording {
-  var symbols = (take frame).list()
-  match fate {
-    :arrives => {}
-    :lost => symbols.clear()
-    :cut(size) => symbols.truncate(size)
-    :hit(at, noise) => symbols[Int(at) % symbols.size] = noise
-  }
-
-  Recording { symbols }
-}
+type Stations { hub: Hub, meters: [Meter; 2], wire: Wire = Wire {} }
 
 // Adds an error that differs by slot, and that's too small to trouble the fallback mode.
 fn weathered(take heard: Recording, weather: Weather) -> Recording {
@@ -44,25 +32,28 @@ fn weathered(take heard: Recording, weather: Weather) -> Recording {
 }
 
 // Every station hears every frame.
-fn Village.broadcast(edit self, heard: Recording) {
+fn Stations.broadcast(edit self, heard: Recording) {
   _ = @hub.receive(heard) catch _ {}
   for edit meter in @meters {
     _ = meter.receive(heard) catch _ {}
   }
 }
 
-fn Village.take_step(edit self, step: Step) {
+fn Stations.take_step(edit self, step: Step) {
   match step {
     :sound(which, weather, fate) => {
-      @broadcast(weathered(after(@meters[which].sound(), fate), weather))
+      heard = @wire.carry(@meters[which].sound(), fate)
+      @broadcast(weathered(heard, weather))
     }
     :offer(which, fate) => {
-      offer = @hub.offer(@meters[which].address)
-      @old_offers.push(after(offer, :arrives))
-      @broadcast(after(offer, fate))
+      heard = @wire.carry(@hub.offer(@meters[which].address), fate)
+      @broadcast(heard)
     }
-    :repeat_old_offer(pick) => if not @old_offers.is_empty() {
-      @broadcast(@old_offers[Int(pick) % @old_offers.size])
+    :repeat_old_offer(pick) => {
+      offers = @wire.frames.filter(frame => frame.header.kind == :offer)
+      if offers.is_empty() { return }
+      heard = @wire.carry(offers[Int(pick) % offers.size], :arrives)
+      @broadcast(heard)
     }
     :send(which, start, fate) => @check_reading(which, start, fate)
     :negotiate(which, weather) => {
@@ -74,12 +65,13 @@ fn Village.take_step(edit self, step: Step) {
   }
 }
 
-fn Village.check_reading(edit self, which: Which, start: Slot, fate: Fate) {
+fn Stations.check_reading(edit self, which: Which, start: Slot, fate: Fate) {
   meter = @meters[which]
   sent = "meter {meter.address} has counted 1204.5 kWh"
-  is_known =
-    meter.plan is not some(plan) or @hub.link(meter.address)?.plan?.encode() == plan.encode()
-  heard = after(meter.send(sent, start), fate)
+  frame = meter.send(sent, start)
+  heard = @wire.carry(frame, fate)
+  used = if fate is :overtaken_by(age) { @wire.earlier_like(frame, age).plan } else { meter.plan }
+  is_known = used is not some(plan) or @hub.link(meter.address)?.plan?.encode() == plan.encode()
   event = @hub.receive(heard) catch refusal {
     if fate is :arrives {
       expect not is_known and refusal == :unknown_map(meter.address)
@@ -94,45 +86,45 @@ fn Village.check_reading(edit self, which: Which, start: Slot, fate: Fate) {
     and reading.bytes == sent.bytes
 }
 
-test "readings are right or refused, and the link can be mended" (steps: [Step; 12], room: Room) {
-  var village = Village { hub: Hub(), meters: [Meter(7, room), Meter(8, room: 2)] }
+test "readings are right or refused, and the link can be mended" (steps: [Step; 15], room: Room) {
+  var stations = Stations { hub: Hub(), meters: [Meter(7, room), Meter(8, room: 2)] }
   for step in steps {
-    village.take_step(step)
-    for which, meter in copy village.meters {
+    stations.take_step(step)
+    for which, meter in copy stations.meters {
       expect (meter.plan?.maps.size else 0) <= meter.room
-      village.check_reading(which, 0, :arrives)
-      expect village.hub.receive(meter.send_in_fallback("still here")) is :reading(_)
+      stations.check_reading(which, 0, :arrives)
+      expect stations.hub.receive(meter.send_in_fallback("still here")) is :reading(_)
     }
   }
 
   // One offer is enough, unless it's stale.
   for which in 0..2 {
-    offer = village.hub.offer(village.meters[which].address)
-    _ = village.meters[which].receive(offer) catch :stale_offer {
-      village.take_step(:negotiate(which, 0))
+    offer = stations.hub.offer(stations.meters[which].address)
+    _ = stations.meters[which].receive(offer) catch :stale_offer {
+      stations.take_step(:negotiate(which, 0))
     }
 
-    expect village.hub.receive(village.meters[which].send("mended")) is :reading(_)
+    expect stations.hub.receive(stations.meters[which].send("mended")) is :reading(_)
   }
 }
 
 test "an old offer that's repeated leaves the link working" {
-  var village = Village { hub: Hub(), meters: [Meter(7, room: 4), Meter(8, room: 2)] }
+  var stations = Stations { hub: Hub(), meters: [Meter(7, room: 4), Meter(8, room: 2)] }
   for step in [Step.negotiate(0, 1), :negotiate(0, 2), :repeat_old_offer(0)] {
-    village.take_step(step)
+    stations.take_step(step)
   }
 
-  expect village.hub.receive(village.meters[0].send("12.5")) is :reading(reading)
+  expect stations.hub.receive(stations.meters[0].send("12.5")) is :reading(reading)
     and not reading.is_in_fallback
 }
 
 test "an old offer whose number was reused leads to refusals, and not to wrong readings" {
-  var village = Village { hub: Hub(), meters: [Meter(7, room: 4), Meter(8, room: 2)] }
+  var stations = Stations { hub: Hub(), meters: [Meter(7, room: 4), Meter(8, room: 2)] }
   for step in [Step.negotiate(0, 1), :restart_meter(0), :negotiate(0, 2), :repeat_old_offer(0)] {
-    village.take_step(step)
+    stations.take_step(step)
   }
 
-  expect village.hub.receive(village.meters[0].send("12.5")) fails :unknown_map(7)
+  expect stations.hub.receive(stations.meters[0].send("12.5")) fails :unknown_map(7)
 }
 
 test "noise isn't taken for a frame" (noise: [Symbol; 24]) {

@@ -1,16 +1,14 @@
 // Two meters' logs are collected while frames are lost, damaged, delayed or repeated, the logs
 // grow, and both ends restart.
-import mainslink { Hub, Meter, MeterLog, Recording, Symbol, Transmission }
+import mainslink { Hub, Meter, MeterLog, Recording, Transmission }
 import ./site { drawn, drawn_bytes }
+import ./wire { Fate, Wire }
 
 // There are few of each, so that logs often share a number, a size or their contents.
 type Few = Int where 0 <= it <= 1
 type Length = Int where 0 <= it <= 3
 
 const sizes = [0, 12, 200, 4200]
-
-// Every frame is kept, so one that's lost can still turn up late.
-type Fate = arrives | lost | hit(u8, Symbol) | overtaken_by(u8)
 
 type Step =
   | give(Few, Few, Length, Few)
@@ -37,39 +35,22 @@ type House {
   last_confirmed: MeterLog? = none,
 }
 
-type Village {
+type Cooperative {
   hub: Hub,
   houses: [House; 2],
-  frames: List<Transmission> = [],
+  wire: Wire = Wire {},
 
   // Whether the hub's caller carries the number of its next turn across a restart.
   saves_turns: Bool,
 }
 
 // Every station hears the frame, and a meter's answer meets the second fate.
-fn Village.send(edit self, frame: Transmission, fate: Fate, answers_fate: Fate = :arrives) {
-  @frames.push(frame)
-  var symbols = (copy frame).list()
-  match fate {
-    :arrives => {}
-    :lost => return
-    :hit(at, noise) => symbols[Int(at) % symbols.size] = noise
-    :overtaken_by(age) => symbols = @earlier_like(frame, age).list()
-  }
-
-  _ = @hub.receive(Recording { symbols }) catch _ {}
+fn Cooperative.send(edit self, frame: Transmission, fate: Fate, answers_fate: Fate = :arrives) {
+  heard = @wire.carry(frame, fate)
+  _ = @hub.receive(heard) catch _ {}
   for which in 0..2 {
-    if @houses[which].hear(Recording { symbols }) is some(answer) { @send(answer, answers_fate) }
+    if @houses[which].hear(heard) is some(answer) { @send(answer, answers_fate) }
   }
-}
-
-// Returns an earlier frame that went the same way, and so could be mistaken for this one.
-fn Village.earlier_like(self, frame: Transmission, age: u8) -> Transmission {
-  alike = @frames.filter(other => {
-    other.header.meter == frame.header.meter and other.header.kind == frame.header.kind
-  })
-
-  alike[alike.size - 1 - Int(age) % alike.size]
 }
 
 fn House.hear(edit self, take heard: Recording) -> Transmission? {
@@ -116,7 +97,7 @@ fn House.add(edit self, bytes: [u8]) {
 }
 
 // Returns whether the collection is still going.
-fn Village.take_turn(edit self, which: Few, fate: Fate, answers_fate: Fate) -> Bool {
+fn Cooperative.take_turn(edit self, which: Few, fate: Fate, answers_fate: Fate) -> Bool {
   edit house = @houses[which]
   if not house.is_collecting {
     @hub.collect(house.meter.address, patience: 10)
@@ -146,7 +127,7 @@ fn House.be_forgotten(edit self) {
   @last_confirmed = none
 }
 
-fn Village.take_step(edit self, step: Step) {
+fn Cooperative.take_step(edit self, step: Step) {
   match step {
     :give(which, number, length, seed) => {
       edit house = @houses[which]
@@ -168,8 +149,8 @@ fn Village.take_step(edit self, step: Step) {
       house.last_confirmed = log
       @send(receipt, fate)
     }
-    :replay(age) => if not @frames.is_empty() {
-      @send(@frames[@frames.size - 1 - Int(age) % @frames.size], :arrives)
+    :replay(age) => if not @wire.frames.is_empty() {
+      @send(@wire.frames[@wire.frames.size - 1 - Int(age) % @wire.frames.size], :arrives)
     }
     :forget(which) => {
       @hub.forget(@houses[which].meter.address)
@@ -187,21 +168,21 @@ fn Village.take_step(edit self, step: Step) {
 }
 
 test "logs are right and kept until confirmed, and a quiet line then collects them" (
-  steps: [Step; 100],
+  steps: [Step; 125],
   saves_turns: Bool,
 ) {
-  var village = Village {
+  var cooperative = Cooperative {
     hub: Hub(),
     houses: [House { meter: Meter(7, room: 3) }, House { meter: Meter(8, room: 1) }],
     saves_turns,
   }
 
-  for step in steps { village.take_step(step) }
+  for step in steps { cooperative.take_step(step) }
 
   for which in 0..2 {
-    village.houses[which].is_collecting = false
-    while village.take_turn(which, :arrives, :arrives) {}
-    house = village.houses[which]
+    cooperative.houses[which].is_collecting = false
+    while cooperative.take_turn(which, :arrives, :arrives) {}
+    house = cooperative.houses[which]
     if house.meter.log() is some(log) {
       expect house.last_handed_over == log and house.last_confirmed != log
     }
