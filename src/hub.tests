@@ -1,5 +1,5 @@
 import random
-import ../tests/site { Site }
+import ../tests/helpers/site { Site }
 import ./band { carriers, slots }
 import ./meter { Meter }
 import ./signal { Recording }

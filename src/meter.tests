@@ -1,4 +1,4 @@
-import ../tests/site { log_of }
+import ../tests/helpers/site { log_of }
 import ./band { Bits, carriers, slots }
 import ./header { Kind }
 import ./piece { Answer, Piece }

@@ -1,6 +1,6 @@
 // Adding bytes to the log that a meter holds.
 import mainslink { Meter }
-import ./site { Site, drawn, log_of, month }
+import ./helpers/site { Site, drawn, log_of, month }
 
 test "additions go at the end, and each says how much room is left" {
   var site = Site()

@@ -1,7 +1,7 @@
 // Collections of logs, through the package's public names.
 import mainslink { Ending, Hub, Meter, MeterLog, Mill, NoCollection }
 import random
-import ./site { Losses, Site, drawn, month }
+import ./helpers/site { Losses, Site, drawn, month }
 
 test "a log comes whole, whatever its size" {
   var site = Site()

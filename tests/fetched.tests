@@ -1,6 +1,6 @@
 // The hub keeps the bytes that it has fetched.
 import mainslink { Ending, MeterLog }
-import ./site { Site, drawn, drawn_bytes, month }
+import ./helpers/site { Site, drawn, drawn_bytes, month }
 
 test "starting a collection again keeps the piece that the hub has just taken" {
   var site = Site()

@@ -2,7 +2,7 @@
 import mainslink { MeterLog }
 import random
 import ../src/piece { check_of }
-import ./site { Site, drawn, log_of, month }
+import ./helpers/site { Site, drawn, log_of, month }
 
 // Collects while an entry comes at each interval, and starts again whenever a collection gives up.
 fn Site.collect_growing(edit self, log: MeterLog, interval: Duration, limit: Duration) {

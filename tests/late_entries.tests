@@ -1,7 +1,7 @@
 // Entries that are added between a log's handover and its receipt.
 import mainslink { Hub, LogNumber, MeterEvent, MeterLog, Transmission }
 import random
-import ./site { Exchange, Site, drawn, drawn_bytes, log_of }
+import ./helpers/site { Exchange, Site, drawn, drawn_bytes, log_of }
 
 test "a log that's confirmed daily never fills, though an entry always comes before the receipt" {
   var site = Site(), rng = random.new(1), stored = List<u8>()

@@ -1,6 +1,6 @@
 // Confirming logs, and the receipts that let a meter drop them.
 import mainslink { Ending, Hub, Meter, NotHandedOver }
-import ./site { Site, drawn, month }
+import ./helpers/site { Site, drawn, month }
 
 test "a log is handed over until it's confirmed, and a lost receipt is sent again" {
   var site = Site()

@@ -1,8 +1,8 @@
 // Logs whose entries end in their own checksums, from a meter that restarts and reuses a number.
 import mainslink { Meter, MeterLog }
 import random
-import ./seals { Layout, Seal, sealed }
-import ./site { Site, log_of }
+import ./helpers/seals { Layout, Seal, sealed }
+import ./helpers/site { Site, log_of }
 
 test "a sealed log isn't taken for the confirmed one of the same number and size" {
   var site = Site()

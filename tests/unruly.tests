@@ -1,8 +1,8 @@
 // Two meters' logs are collected while frames are lost, damaged, delayed or repeated, the logs
 // grow, and both ends restart.
 import mainslink { Hub, Meter, MeterLog, Recording, Transmission }
-import ./site { drawn, drawn_bytes }
-import ./wire { Fate, Wire }
+import ./helpers/site { drawn, drawn_bytes }
+import ./helpers/wire { Fate, Wire }
 
 // There are few of each, so that logs often share a number, a size or their contents.
 type Few = Int where 0 <= it <= 1

@@ -1,7 +1,7 @@
 // Two meters and a hub share a wire, while frames are lost, repeated or mangled and stations
 // restart.
 import mainslink { Hub, Meter, Recording, Room, Slot, Symbol, slots }
-import ./wire { Fate, Wire }
+import ./helpers/wire { Fate, Wire }
 
 type Which = Int where 0 <= it <= 1
 

@@ -1,8 +1,40 @@
-// Readings whose entries end in their own checksums, with real symbols heard in the wrong place.
-import mainslink { Recording, Symbol }
+// A reading arrives as it was sent, or is refused.
+import mainslink { Dimmer, Recording, Symbol, slots }
 import random
-import ./seals { Layout, Seal, sealed }
-import ./site { Site }
+import ./helpers/seals { Layout, Seal, sealed }
+import ./helpers/site { Site, drawn_bytes }
+
+// Plans that share a name.
+
+fn negotiated_past_a_dimmer(seed: Int) -> Site {
+  var site = Site.quiet(100, seed)
+  site.line.switch_on(:dimmer(Dimmer { slot: 3, decibels: 32 }))
+  site.negotiate()
+  site
+}
+
+// Returns a site whose two ends have plans that differ, but have the same name.
+fn namesakes() -> Site {
+  (hubs_seed, meters_seed) = each((115, 126), (193, 58), (146, 225))
+  var site = negotiated_past_a_dimmer(hubs_seed)
+  site.meter = negotiated_past_a_dimmer(meters_seed).meter
+  expect site.hub.link(7)?.plan?.name() == site.meter.plan?.name()
+  expect site.hub.link(7)?.plan?.encode() != site.meter.plan?.encode()
+  site
+}
+
+test "a reading by a namesake of the hub's plan is refused, however short it is" {
+  var site = namesakes()
+  expect site.hub.receive(site.meter.send("1204.5 kWh")) fails :damaged(7)
+  expect site.hub.receive(site.meter.send(drawn_bytes(4095))) fails :damaged(7)
+  for start in 0..slots {
+    for size in [0, 1, 10, 76, 77, 300] {
+      expect site.hub.receive(site.meter.send(drawn_bytes(size), start)) fails :damaged(7)
+    }
+  }
+}
+
+// Entries that end in their own checksums, with real symbols heard in the wrong place.
 
 // The fallback mode sends this many bytes together, in as many symbols.
 const fallback_block = 8

@@ -1,0 +1,18 @@
+// The lines on which the fallback mode gets through.
+import mainslink { Dimmer }
+import ./helpers/site { Site, drawn_bytes }
+
+test "a line that's too poor for any map stays in the fallback mode" {
+  var site = Site.quiet(1250, seed: 7, room: 4)
+  for slot in 0..8 { site.line.switch_on(:dimmer(Dimmer { slot, decibels: 28 })) }
+  site.negotiate()
+  expect site.meter.plan is none and site.delivers("1204.5 kWh")
+}
+
+test "three loud dimmers don't stop the fallback mode on a line that maps can use" {
+  var site = Site.quiet(1200, seed: each(1, 2, 3), room: 4)
+  for slot in [1, 3, 5] { site.line.switch_on(:dimmer(Dimmer { slot, decibels: 50 })) }
+  expect site.delivers(drawn_bytes(470))
+  site.negotiate()
+  expect site.meter.plan is not none and site.delivers(drawn_bytes(470))
+}
