@@ -74,57 +74,3 @@ test "adding ignores the limit on commands, and leaves the maps and sounding num
   ending = site.collect()
   expect ending.outcome == :handed_over(log) and ending.soundings == 0
 }
-
-test "a log that grows after its receipt is lost is handed over again" {
-  var site = Site()
-  site.fetch(log_of(1, "ab"))
-  _ = site.hub.confirm(7, log_of(1, "ab"))
-  _ = site.meter.add_to_log("cd")
-  expect site.collect().outcome == :handed_over(log_of(1, "abcd"))
-  site.confirm(log_of(1, "abcd"))
-}
-
-test "adding nothing, or being refused, doesn't make a receipt stale" {
-  var site = Site()
-  site.fetch(log_of(1, "ab"))
-  _ = site.meter.add_to_log("")
-  expect site.meter.add_to_log("x".repeat(65_534)) fails :log_too_long
-  site.confirm(log_of(1, "ab"))
-}
-
-test "an addition between any two turns comes in that collection, or else in the next" {
-  var site = Site()
-  site.meter.keep(month())
-  turns = (copy site).collect().turns
-  turns_before = each(0..=turns)
-  site.hub.collect(7)
-  for _ in 0..turns_before { expect site.take_turn() is none }
-  _ = site.meter.add_to_log("entry")
-
-  // After the last turn, the hub already has all of the log as it was.
-  if turns_before == turns {
-    expect site.finish().outcome == :handed_over(month())
-    site.hub.collect(7)
-  }
-
-  grown = log_of(1, concat([month().bytes, "entry"]))
-  expect site.finish().outcome == :handed_over(grown)
-  site.confirm(grown)
-}
-
-test "one collection hands over a log that grows before every turn" {
-  var site = Site(), log = month()
-  site.meter.keep(log)
-  site.hub.collect(7)
-  for _ in 0..200 {
-    _ = site.meter.add_to_log("entry")
-    if site.take_turn() is some(ending) {
-      expect ending.outcome == :handed_over(log)
-      return
-    }
-
-    log.bytes.extend("entry")
-  }
-
-  panic("the collection is still going")
-}

@@ -1,7 +1,7 @@
-// Collections of logs, through the package's public names.
+// A collection's turns, how it ends, and how long it takes.
 import mainslink { Ending, Hub, Meter, MeterLog, Mill, NoCollection }
 import random
-import ./helpers/site { Losses, Site, drawn, month }
+import ./helpers/site { Site, drawn, month }
 
 test "a log comes whole, whatever its size" {
   var site = Site()
@@ -149,37 +149,6 @@ test "by a slow plan, no turn takes much longer than a sounding" {
     began = site.line.elapsed
     expect site.take_turn() is none and 640ms < site.line.elapsed - began < 750ms
   }
-}
-
-fn longest() -> MeterLog { drawn(1, 65_535) }
-
-test "the next collection carries on from where one gave up" {
-  var site = Site()
-  site.negotiate()
-  site.meter.keep(longest())
-  expect site.give_up_after(turns: 8, losing: each(Losses.everything, :answers)) == 32_600
-  site.answers.clear()
-  (ending, time) = site.collect_timed()
-  expect ending.outcome == :handed_over(longest()) and ending.soundings == 0 and time < 5s
-  expect site.bytes_sent() == 65_535 - 32_600
-}
-
-test "a restarted meter's new log isn't mixed with its old one of the same number and size" {
-  var site = Site()
-  site.negotiate()
-  site.meter.keep(longest())
-  expect site.give_up_after(turns: 8, losing: each(Losses.everything, :answers)) == 32_600
-  site.restart_meter()
-  site.fetch(drawn(1, each(65_535, 470, 0), seed: 2))
-}
-
-test "a new hub collects the log that the old one gave up on" {
-  var site = Site()
-  site.negotiate()
-  site.meter.keep(longest())
-  expect site.give_up_after(turns: 8, losing: each(Losses.everything, :answers)) == 32_600
-  site.hub = Hub(margin: 3)
-  expect site.collect().outcome == :handed_over(longest())
 }
 
 test "two meters' collections take turns, with a reading after each" {

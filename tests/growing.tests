@@ -1,8 +1,43 @@
-// Logs that grow while they're being collected.
+// A log that grows while it's being collected.
 import mainslink { MeterLog }
-import random
-import ../src/piece { check_of }
 import ./helpers/site { Site, drawn, log_of, month }
+
+test "an addition between any two turns comes in that collection, or else in the next" {
+  var site = Site()
+  site.meter.keep(month())
+  turns = (copy site).collect().turns
+  turns_before = each(0..=turns)
+  site.hub.collect(7)
+  for _ in 0..turns_before { expect site.take_turn() is none }
+  _ = site.meter.add_to_log("entry")
+
+  // After the last turn, the hub already has all of the log as it was.
+  if turns_before == turns {
+    expect site.finish().outcome == :handed_over(month())
+    site.hub.collect(7)
+  }
+
+  grown = log_of(1, concat([month().bytes, "entry"]))
+  expect site.finish().outcome == :handed_over(grown)
+  site.confirm(grown)
+}
+
+test "one collection hands over a log that grows before every turn" {
+  var site = Site(), log = month()
+  site.meter.keep(log)
+  site.hub.collect(7)
+  for _ in 0..200 {
+    _ = site.meter.add_to_log("entry")
+    if site.take_turn() is some(ending) {
+      expect ending.outcome == :handed_over(log)
+      return
+    }
+
+    log.bytes.extend("entry")
+  }
+
+  panic("the collection is still going")
+}
 
 // Collects while an entry comes at each interval, and starts again whenever a collection gives up.
 fn Site.collect_growing(edit self, log: MeterLog, interval: Duration, limit: Duration) {
@@ -41,44 +76,6 @@ test "at 2,800 m, 50,000 bytes with an entry every quarter of an hour arrive wit
   set_time_limit(120s)
   var site = Site(2800)
   site.collect_growing(drawn(1, 50_000), interval: 15m, limit: 40m)
-}
-
-test "the collection after one that gave up fetches just the rest of a log that has grown" {
-  var site = Site()
-  site.negotiate()
-  site.meter.keep(month())
-  expect site.give_up_after(turns: 2) == 8150
-  _ = site.meter.add_to_log("entry")
-  expect site.collect().outcome == :handed_over(log_of(1, concat([month().bytes, "entry"])))
-  expect site.bytes_sent() == 14_105
-}
-
-test "a restarted meter's longer log isn't taken for the old one, grown" {
-  var site = Site()
-  site.negotiate()
-  site.meter.keep(month())
-  expect site.give_up_after(turns: 2) == 8150
-  site.restart_meter()
-  site.fetch(drawn(1, 14_105, seed: 2))
-  expect site.bytes_sent() == 8150 + 14_105
-}
-
-// Returns other bytes of the same size, which a request's check can't tell from these.
-fn look_alike(start: [u8]) -> List<u8> {
-  var rng = random.new(2)
-  loop {
-    other = rng.bytes(start.size)
-    if check_of(other) == check_of(start) { return other }
-  }
-}
-
-test "a restarted meter's log isn't mixed with the old one, even if its start passes the check" {
-  var site = Site()
-  first = drawn(1, 100)
-  site.meter.keep(first)
-  expect site.give_up_after(turns: 1) == 32
-  site.restart_meter()
-  site.fetch(log_of(1, look_alike(first.bytes[..32]) + first.bytes))
 }
 
 test "a request's check takes no time on the wire" {

@@ -1,8 +1,48 @@
-// Logs whose entries end in their own checksums, from a meter that restarts and reuses a number.
+// A meter restarts and reuses a log's number, and the hub mustn't take one log for the other.
 import mainslink { Meter, MeterLog }
 import random
+import ../src/piece { check_of }
 import ./helpers/seals { Layout, Seal, sealed }
-import ./helpers/site { Site, log_of }
+import ./helpers/site { Losses, Site, drawn, log_of, month }
+
+test "a restarted meter's new log isn't mixed with its old one of the same number and size" {
+  var site = Site()
+  site.negotiate()
+  site.meter.keep(drawn(1, 65_535))
+  expect site.give_up_after(turns: 8, losing: each(Losses.everything, :answers)) == 32_600
+  site.restart_meter()
+  site.fetch(drawn(1, each(65_535, 470, 0), seed: 2))
+}
+
+test "a restarted meter's longer log isn't taken for the old one, grown" {
+  var site = Site()
+  site.negotiate()
+  site.meter.keep(month())
+  expect site.give_up_after(turns: 2) == 8150
+  site.restart_meter()
+  site.fetch(drawn(1, 14_105, seed: 2))
+  expect site.bytes_sent() == 8150 + 14_105
+}
+
+// Returns other bytes of the same size, which a request's check can't tell from these.
+fn look_alike(start: [u8]) -> List<u8> {
+  var rng = random.new(2)
+  loop {
+    other = rng.bytes(start.size)
+    if check_of(other) == check_of(start) { return other }
+  }
+}
+
+test "a restarted meter's log isn't mixed with the old one, even if its start passes the check" {
+  var site = Site()
+  first = drawn(1, 100)
+  site.meter.keep(first)
+  expect site.give_up_after(turns: 1) == 32
+  site.restart_meter()
+  site.fetch(log_of(1, look_alike(first.bytes[..32]) + first.bytes))
+}
+
+// Logs whose entries end in their own checksums.
 
 test "a sealed log isn't taken for the confirmed one of the same number and size" {
   var site = Site()

@@ -1,6 +1,36 @@
-// The hub keeps the bytes that it has fetched.
-import mainslink { Ending, MeterLog }
-import ./helpers/site { Site, drawn, drawn_bytes, month }
+// The hub keeps the bytes that it has fetched, when a collection gives up or is started again.
+import mainslink { Ending, Hub, MeterLog }
+import ./helpers/site { Losses, Site, drawn, drawn_bytes, log_of, month }
+
+test "the next collection carries on from where one gave up" {
+  var site = Site()
+  site.negotiate()
+  site.meter.keep(drawn(1, 65_535))
+  expect site.give_up_after(turns: 8, losing: each(Losses.everything, :answers)) == 32_600
+  site.answers.clear()
+  (ending, time) = site.collect_timed()
+  expect ending.outcome == :handed_over(drawn(1, 65_535)) and ending.soundings == 0 and time < 5s
+  expect site.bytes_sent() == 65_535 - 32_600
+}
+
+test "the collection after one that gave up fetches just the rest of a log that has grown" {
+  var site = Site()
+  site.negotiate()
+  site.meter.keep(month())
+  expect site.give_up_after(turns: 2) == 8150
+  _ = site.meter.add_to_log("entry")
+  expect site.collect().outcome == :handed_over(log_of(1, concat([month().bytes, "entry"])))
+  expect site.bytes_sent() == 14_105
+}
+
+test "a new hub collects the log that the old one gave up on" {
+  var site = Site()
+  site.negotiate()
+  site.meter.keep(drawn(1, 65_535))
+  expect site.give_up_after(turns: 8, losing: each(Losses.everything, :answers)) == 32_600
+  site.hub = Hub(margin: 3)
+  expect site.collect().outcome == :handed_over(drawn(1, 65_535))
+}
 
 test "starting a collection again keeps the piece that the hub has just taken" {
   var site = Site()
