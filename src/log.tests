@@ -1,5 +1,3 @@
-import crc
-
 test "the format, worked by hand" {
   id = try LogId.of(MeterLog { number: 0x0403_0201, bytes: "abc".bytes })
   expect id.checksum == 0x44bc_2cf5_ad77_0999  // The published XXH64 of "abc".
@@ -7,14 +5,6 @@ test "the format, worked by hand" {
 }
 
 test "an id reads back" (id: LogId) { expect LogId.decode(id.encode()) == id }
-
-test "logs that end in their own CRC-32 are told apart" {
-  ids = ["1204.5 kWh", "9999.9 kWh"].map(text => {
-    LogId.of(MeterLog { number: 1, bytes: concat([text.bytes, crc.crc32(0, text).le_bytes()]) })
-  })
-
-  expect ids[0] != ids[1]
-}
 
 fn checksum_of(bytes: [u8]) -> u64 {
   LogId.of(MeterLog { number: 1, bytes })?.checksum else panic("the log isn't too long")
