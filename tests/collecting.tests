@@ -104,6 +104,25 @@ test "a new meter's month takes one sounding, and its next log takes none" {
   expect second_time < 300ms
 }
 
+test "after a meter's power cut, short logs don't win its maps back, but a sounding does" {
+  var site = Site()
+  site.negotiate()
+  site.restart_meter()
+  for number in 1..=3 {
+    log = drawn(u32(number), 470)
+    site.meter.keep(log)
+    (ending, time) = site.collect_timed()
+    expect ending == Ending { outcome: :handed_over(log), turns: 7, soundings: 0 } and time > 1s
+    site.confirm(log)
+    expect site.meter.plan is none
+  }
+
+  site.negotiate()
+  site.meter.keep(drawn(4, 470))
+  (ending, time) = site.collect_timed()
+  expect ending.outcome == :handed_over(drawn(4, 470)) and ending.turns == 1 and time < 100ms
+}
+
 test "when a mill starts, the collection negotiates again" {
   var site = Site()
   site.negotiate()

@@ -16,3 +16,10 @@ test "three loud dimmers don't stop the fallback mode on a line that maps can us
   site.negotiate()
   expect site.meter.plan is not none and site.delivers(drawn_bytes(470))
 }
+
+test "dimmers that spare one slot in eight stop no reading at 1,000 m, and every one at 2,000 m" {
+  (metres, arrives) = each((u16(1000), true), (u16(2000), false))
+  var site = Site.quiet(metres)
+  for slot in 1..=6 { site.line.switch_on(:dimmer(Dimmer { slot, decibels: 40 })) }
+  for seed in 0..100 { expect site.delivers(drawn_bytes(470, seed)) == arrives }
+}

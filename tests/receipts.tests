@@ -82,6 +82,17 @@ test "a log that the meter is given as soon as it lets one go comes in the same 
   expect site.finish().outcome == :handed_over(drawn(2, 470))
 }
 
+test "any hub can collect and confirm a meter's log, and its own hub then finds nothing new" {
+  var site = Site()
+  site.negotiate()
+  own_hub = replace(edit site.hub, Hub())
+  site.fetch(month())
+  site.confirm(month())
+
+  site.hub = own_hub
+  expect site.collect() == Ending { outcome: :nothing_new, turns: 1, soundings: 0 }
+}
+
 // Entries that are added between a log's handover and its receipt.
 
 test "a log that grows after its receipt is lost is handed over again" {
@@ -91,6 +102,20 @@ test "a log that grows after its receipt is lost is handed over again" {
   _ = site.meter.add_to_log("cd")
   expect site.collect().outcome == :handed_over(log_of(1, "abcd"))
   site.confirm(log_of(1, "abcd"))
+}
+
+test "a log that grows is only fetched again if it was confirmed, and its receipt was lost" {
+  (is_confirmed, turns, bytes_sent) = each((false, 1, 5), (true, 4, 14_105))
+  var site = Site()
+  site.negotiate()
+  site.fetch(month())
+  if is_confirmed { _ = site.hub.confirm(7, month()) }
+  _ = site.meter.add_to_log("entry")
+
+  site.answers.clear()
+  grown = log_of(1, concat([month().bytes, "entry"]))
+  expect site.collect() == Ending { outcome: :handed_over(grown), turns, soundings: 0 }
+  expect site.bytes_sent() == bytes_sent
 }
 
 test "adding nothing, or being refused, doesn't make a receipt stale" {
@@ -157,6 +182,26 @@ test "a receipt is stale once the meter has answered with more, or has restarted
   site.restart_meter()
   site.meter.keep(log_of(1, "abxy"))
   expect site.meter.receive(site.line.carry(kept)) fails :stale_receipt
+}
+
+test "a repeated request makes a receipt stale if the meter answers it, even without sending that" {
+  var site = Site()
+  site.meter.keep(log_of(1, "ab"))
+  site.hub.collect(7)
+  :exchanged(first) = site.carry_turn() else panic("the collection has only begun")
+  expect site.finish().outcome == :handed_over(log_of(1, "ab"))
+  _ = site.meter.add_to_log("cd")
+
+  event = site.meter.receive(site.line.carry(first.frame))
+  receipt = site.line.carry(site.hub.confirm(7, log_of(1, "ab")))
+  if each(true, false) {
+    expect site.meter.answer(event) is not none
+    expect site.meter.receive(receipt) fails :stale_receipt
+    expect site.meter.log() == log_of(1, "abcd")
+  } else {
+    expect site.meter.receive(receipt) == :log_continued(2)
+    expect site.meter.log() == log_of(2, "cd")
+  }
 }
 
 test "a receipt for another log of the size that the meter answered with is stale" {

@@ -24,6 +24,15 @@ test "a restarted meter's longer log isn't taken for the old one, grown" {
   expect site.bytes_sent() == 8150 + 14_105
 }
 
+test "a restarted meter's shorter log is handed over as it is, though it begins like the old one" {
+  var site = Site()
+  site.negotiate()
+  site.meter.keep(month())
+  expect site.give_up_after(turns: 2) == 8150
+  site.restart_meter()
+  site.fetch(log_of(1, month().bytes[..10_000]))
+}
+
 // Returns other bytes of the same size, which a request's check can't tell from these.
 fn look_alike(start: [u8]) -> List<u8> {
   var rng = random.new(2)
