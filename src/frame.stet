@@ -71,10 +71,10 @@ pub fn in_fallback(meter: Address, kind: Kind, payload: [u8], start: Slot) -> Tr
 
 pub fn by_plan(
   meter: Address,
-  take plan: Frozen<Plan>,
+  kind: Kind,
   payload: [u8],
   start: Slot,
-  kind: Kind = :reading,
+  take plan: Frozen<Plan>,
 ) -> Transmission {
   require payload.size <= max_payload, kind.may_use_maps
   proved require plan.is_worth_using()

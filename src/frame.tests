@@ -14,7 +14,7 @@ fn uneven_plan() -> Frozen<Plan> {
 
 fn reading(is_mapped: Bool, payload: [u8], start: Slot) -> Transmission {
   if is_mapped {
-    by_plan(7, uneven_plan(), payload, start)
+    by_plan(7, :reading, payload, start, uneven_plan())
   } else {
     in_fallback(7, :reading, payload, start)
   }
@@ -50,7 +50,7 @@ test "a frame's bytes, worked by hand" {
 }
 
 test "a mapped frame's checksum covers its plan too" {
-  bytes = by_plan(7, uneven_plan(), "hi", 3).bytes
+  bytes = by_plan(7, :reading, "hi", 3, uneven_plan()).bytes
   seed = xxh.xxh64(bytes[..8], seed: crc.crc32(0, uneven_plan().encode()))
   expect bytes[10..] == xxh.xxh64("hi", seed).le_bytes()[..4]
 }
@@ -77,7 +77,7 @@ test "what a change does to a frame's checksum depends on the rest of the payloa
 
 test "a body's first symbol uses the map of the slot that it goes in" {
   // Starting in slot 3, the body begins in slot 11, which has no bits, and slot 12 has 64.
-  symbols = by_plan(7, uneven_plan(), "four", 3).list()
+  symbols = by_plan(7, :reading, "four", 3, uneven_plan()).list()
   expect symbols.size == 10 and symbols[8] == silence
 }
 

@@ -30,10 +30,10 @@ test "after a sounding and an offer, readings go by the plan" {
 test "a frame that names an unknown map is refused" {
   var (hub, meter) = negotiated()
   other_plan = Frozen.of(Plan.fit([ToneMap.of([2; carriers]); slots], 1))
-  expect hub.receive(frame.by_plan(7, other_plan, "12.5", 0)) fails :unknown_map(7)
+  expect hub.receive(frame.by_plan(7, :reading, "12.5", 0, other_plan)) fails :unknown_map(7)
 
   // One meter's plan isn't another's.
-  expect hub.receive(frame.by_plan(8, try meter.plan, "12.5", 0)) fails :unknown_map(8)
+  expect hub.receive(frame.by_plan(8, :reading, "12.5", 0, try meter.plan)) fails :unknown_map(8)
 }
 
 test "a hub that has forgotten a plan refuses it, and its offer puts the meter in the fallback mode" {
@@ -72,7 +72,8 @@ test "a frame that a different plan of the same name garbles fails the checksum"
     bytes[slots + rng.below(32)] = u8(0x11 * rng.between(9, 10))
     namesake = try Plan.decode(bytes)
     if namesake.name() == meter.plan?.name() and namesake.bits_per_cycle() < 16 * 64 * 10 {
-      expect hub.receive(frame.by_plan(7, Frozen.of(namesake), [5; 300], 0)) fails :damaged(7)
+      sent = frame.by_plan(7, :reading, [5; 300], 0, Frozen.of(namesake))
+      expect hub.receive(sent) fails :damaged(7)
       return
     }
   }
@@ -102,5 +103,5 @@ test "only the hub's own plan can carry a reading" (
   expect hub.receive(meter.send(reading, start)) is :reading(_)
 
   namesake = Frozen.of(namesake_of(try meter.plan, first, edit rng))
-  expect hub.receive(frame.by_plan(7, namesake, reading, start)) fails :damaged(7)
+  expect hub.receive(frame.by_plan(7, :reading, reading, start, namesake)) fails :damaged(7)
 }

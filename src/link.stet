@@ -30,7 +30,7 @@ pub fn Link.new(
   survey: Survey,
   margin: Margin,
   room: Room,
-  sounding_number: SoundingNumber = 0,
+  sounding_number: SoundingNumber,
 ) -> Link {
   claim result.survey == survey and result.margin == margin and result.room == room
   claim result.sounding_number == sounding_number

@@ -142,7 +142,7 @@ pub fn Meter.send(self, reading: [u8], start: Slot = 0) -> Transmission fails To
 
   plan = @plan else return @send_in_fallback(reading, start)
   frame.check_size(reading)
-  frame.by_plan(@address, plan, reading, start)
+  frame.by_plan(@address, :reading, reading, start, plan)
 }
 
 // Like `send`, but in the slow mode that needs no map, whatever plan the meter has.
@@ -216,7 +216,7 @@ spec fn offset_for(request: PieceRequest, log: MeterLog) -> Int {
 
 fn Meter.send_piece(self, request: PieceRequest, start: Slot) -> Transmission {
   if @plan is some(plan) and plan.name() == request.plan {
-    frame.by_plan(@address, plan, @piece_for(request, piece.size_by(plan)), start, :piece)
+    frame.by_plan(@address, :piece, @piece_for(request, piece.size_by(plan)), start, plan)
   } else {
     frame.in_fallback(@address, :piece, @piece_for(request, request.fallback_size), start)
   }

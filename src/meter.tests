@@ -93,7 +93,7 @@ test "a sounding's payload, worked by hand" {
 
 test "an offer that's spread by a plan is refused, even by the meter's own" {
   var meter = meter_with_plan()
-  spread = frame.by_plan(7, Frozen.of(plan_with(1)), payload_for(plan_with(2)), 0).list()
+  spread = frame.by_plan(7, :reading, payload_for(plan_with(2)), 0, Frozen.of(plan_with(1))).list()
   expect meter.receive(Recording { symbols: spread }) fails :not_for_us
 
   // Nor does it help to put an offer's header in front.
