@@ -33,8 +33,9 @@ pub fn meter_hears_anything(edit meter: Meter) -> MeterEvent {
   meter.receive(Driver {})
 }
 
-// Every frame ends. Only a sounding has more than 28 symbols beyond one for each byte of its
-// payload.
+// Every frame ends. It takes at most a symbol for each byte of its payload, and 28 more: 8 for the
+// header, 4 for the checksum, and a mains cycle of 16 to finish in. A sounding then has 32 cycles
+// of known symbols, which is 512. These are written out so that a slip in the code can't move them.
 pub fn count_symbols(edit sending: Transmission) -> Int {
   claim terminates
   claim result <= sending.header.size + 28 + if sending.header.kind == :sounding { 512 } else { 0 }
@@ -91,6 +92,7 @@ pub fn meter_hears_offer(hub: Hub, edit meter: Meter, start: Slot) {
   _ = meter.receive(Driver {})
 }
 
+// A sounding's header and body take one mains cycle of 16 symbols, and its 512 known ones follow.
 const sounding_length = 528
 
 // Whatever either end held before, a new sounding and its answer leave both with the same plan.

@@ -1,4 +1,5 @@
-// A day in the life of one meter, 600 m from the hub, past a rice mill and a tea shop's dimmer.
+// Two months in the life of one meter, 600 m from the hub, past a rice mill and a tea shop's
+// dimmer.
 import mainslink {
   Dimmer, Ending, Hub, Line, Meter, MeterLog, Mill, Plan, Transmission, carriers, slots,
 }

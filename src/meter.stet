@@ -350,6 +350,8 @@ pub spec fn Meter.is_over_limit(self, header: Header) -> Bool {
   header.meter == @address and header.kind == :command and header.size > @max_command
 }
 
+// A receipt is 14 bytes, and a request for a piece is 12. They're written out, and not taken from
+// the constants that `check` uses, so that a slip in one of those breaks the proof.
 pub spec fn Meter.is_overfull(self, header: Header) -> Bool {
   header.meter == @address and match header.kind {
     :sounding_request => header.size > 0

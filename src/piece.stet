@@ -14,15 +14,18 @@ must not panic
 
 import xxh
 import ./header { max_payload }
-import ./log { LogId, LogSize, MeterLog }
+import ./log { LogId, LogSize, MeterLog, id_size }
 import ./plan { Plan, PlanName }
 
 // The hub numbers its turns, so that an answer can say which one it's for.
 pub type TurnNumber = u32
 
 pub const request_size = 12
-const turn_size = 4
-const bytes_start = 20
+
+// Where an answer's fields begin, after the turn's number.
+const id_start = 4
+const offset_start = id_start + id_size
+const bytes_start = offset_start + 2
 
 const max_piece = max_payload - bytes_start
 
@@ -88,7 +91,7 @@ pub spec fn Answer.agrees_with(self, log: MeterLog) -> Bool {
   if @piece is some(piece) and piece.id == LogId.of(log) { piece.is_from(log) }
 }
 
-pub fn encode_no_log(turn: TurnNumber) -> [u8; turn_size] { turn.le_bytes() }
+pub fn encode_no_log(turn: TurnNumber) -> [u8; id_start] { turn.le_bytes() }
 
 // This takes the bytes where they lie in the log, since a `Piece` would be one more copy of them.
 pub inline fn encode(turn: TurnNumber, id: LogId, offset: LogSize, bytes: [u8]) -> List<u8> {
@@ -96,19 +99,19 @@ pub inline fn encode(turn: TurnNumber, id: LogId, offset: LogSize, bytes: [u8]) 
 
   var payload = List.filled(bytes_start + bytes.size, u8(0))
   payload.store_le32(0, turn)
-  payload[turn_size..18].copy_from(id.encode())
-  payload.store_le16(18, u16(offset))
+  payload[id_start..offset_start].copy_from(id.encode())
+  payload.store_le16(offset_start, u16(offset))
   payload[bytes_start..].copy_from(bytes)
   payload
 }
 
 pub fn Answer.decode(payload: [u8]) -> Answer? {
   turn = try payload.le32(0)
-  if payload.size == turn_size { return Answer { turn, piece: none } }
+  if payload.size == id_start { return Answer { turn, piece: none } }
   if payload.size < bytes_start { return none }
 
-  id = try LogId.decode(payload[turn_size..18])
-  offset: LogSize = payload.load_le16(18)
+  id = try LogId.decode(payload[id_start..offset_start])
+  offset: LogSize = payload.load_le16(offset_start)
   bytes = payload[bytes_start..]
   if offset + bytes.size > id.size { return none }
   Answer { turn, piece: Piece { id, offset, bytes } }
