@@ -6,10 +6,11 @@ must not panic
 import ./band { Slot, Symbol }
 import ./frame { Transmission }
 import ./header { Address, Header, Kind, PayloadSize, header_size, max_payload }
-import ./log { LogId, LogNumber, LogSize, MeterLog, id_size, max_log }
+import ./held_log { HeldLog }
+import ./log { LogId, LogNumber, LogSize, MeterLog, id_size }
 import ./mapped
 import ./offer { Offer, offer_size }
-import ./piece { Answer, PieceRequest, PieceSize, request_size }
+import ./piece { Answer, PieceRequest, request_size }
 import ./plan { Plan, Room }
 import ./refusal { AdditionRefusal, LogRefusal, Refusal, TooLong }
 import ./signal { heard }
@@ -31,7 +32,7 @@ pub type Meter {
   // With no plan, readings go in the fallback mode.
   pub readonly plan: Frozen<Plan>? = none,
 
-  held: HeldLog? = none,
+  held: HeldLog = HeldLog(),
 }
   claim if @plan is some(plan) { plan.maps.size <= @room and plan.is_worth_using() }
   claim every method {
@@ -57,11 +58,6 @@ pub type Meter {
         and log.bytes.slice(0, earlier.bytes.size) == earlier.bytes
     }
   }
-
-// `answered` is the log's size at the meter's latest answer. No more of it can have been handed
-// over under its number, so the rest is free to take another.
-type HeldLog { log: MeterLog, answered: LogSize? = none }
-  where (answered else 0) <= log.bytes.size <= max_log
 
 pub type MeterEvent =
   | command(List<u8>)
@@ -89,9 +85,7 @@ pub fn Meter.keep(edit self, take log: MeterLog) fails LogRefusal {
   claim succeeds == ((old self).log() is none and (old log).bytes.size <= 65_535)
   claim if succeeds { @log() == old log } else { identical(self, old self) }
 
-  if log.bytes.size > max_log { fail :log_too_long }
-  if @held is not none { fail :has_a_log }
-  @held = HeldLog { log }
+  @held.keep(log)
 }
 
 // Adds bytes to the end of the meter's log, and returns how many more it has room for. If a
@@ -113,23 +107,13 @@ pub fn Meter.add_to_log(edit self, bytes: [u8]) -> LogSize fails AdditionRefusal
   claim if fails or bytes.is_empty() { identical(self, old self) }
   claim identical(self, Meter { ..old self, held: @held })
 
-  edit held = @held else fail :no_log
-  held.add(bytes)
-  max_log - held.log.bytes.size
+  @held.add(bytes)
 }
 
-fn HeldLog.add(edit self, bytes: [u8]) fails AdditionRefusal {
-  if bytes.size > max_log - @log.bytes.size { fail :log_too_long }
-
-  // Left to itself, a full list would double its memory, which a meter can't spare.
-  @log.bytes.reserve_exact(bytes.size)
-  @log.bytes.extend(bytes)
-}
-
-pub fn Meter.log(self) -> read MeterLog? { (try @held).log }
+pub fn Meter.log(self) -> read MeterLog? { @held.log() }
 
 // The size that the log had at the meter's latest answer, or none if it hasn't been in one.
-spec fn Meter.answered(self) -> LogSize? { @held?.answered }
+spec fn Meter.answered(self) -> LogSize? { @held.answered() }
 
 // Makes a frame that carries a reading, by the meter's plan if it has one. The frame has to go on
 // the wire in the slot `start`.
@@ -202,10 +186,7 @@ pub fn Meter.answer(edit self, event: MeterEvent, start: Slot = 0) -> Transmissi
 
   match event {
     :sounding_wanted => @sound(start)
-    :piece_wanted(request) => {
-      if edit @held is some(held) { held.answered = held.log.bytes.size }
-      @send_piece(request, start)
-    }
+    :piece_wanted(request) => @send_piece(request, start)
     :command(_) | :maps_changed | :log_released(_) | :log_continued(_) => none
   }
 }
@@ -214,24 +195,12 @@ spec fn offset_for(request: PieceRequest, log: MeterLog) -> Int {
   if request.follows(log.bytes.first_items(request.offset)) { request.offset } else { 0 }
 }
 
-fn Meter.send_piece(self, request: PieceRequest, start: Slot) -> Transmission {
+fn Meter.send_piece(edit self, request: PieceRequest, start: Slot) -> Transmission {
   if @plan is some(plan) and plan.name() == request.plan {
-    frame.by_plan(@address, :piece, @piece_for(request, piece.size_by(plan)), start, plan)
+    frame.by_plan(@address, :piece, @held.answer(request, piece.size_by(plan)), start, plan)
   } else {
-    frame.in_fallback(@address, :piece, @piece_for(request, request.fallback_size), start)
+    frame.in_fallback(@address, :piece, @held.answer(request, request.fallback_size), start)
   }
-}
-
-inline fn Meter.piece_for(self, request: PieceRequest, most: PieceSize) -> List<u8> {
-  held = @held else return copy piece.encode_no_log(request.turn)[..]
-
-  // The hub may be partway through another log, which the meter had before it restarted.
-  log = held.log
-  is_ours = log.bytes.slice(0, request.offset) is some(start)
-    and piece.check_of(start) == request.start_check
-  offset = if is_ours { request.offset } else { 0 }
-  id = LogId(log.number, log.bytes)
-  piece.encode(request.turn, id, offset, log.bytes[offset..].first_items(most))
 }
 
 // Reads one frame. If it's refused, the rest of its symbols may be left unread.
@@ -364,9 +333,9 @@ pub spec fn Meter.is_overfull(self, header: Header) -> Bool {
 // Whether this is the receipt for the log as it stood when it had this size.
 spec fn Meter.is_receipt_for(self, receipt: [u8], size: Int) -> Bool {
   @log() is some(log)
-    and log.bytes.slice(0, size) is some(start)
+    and log.bytes.slice(0, size) is some(bytes)
     and size <= 65_535
-    and receipt == LogId(log.number, start).encode()
+    and receipt == LogId(log.number, bytes).encode()
 }
 
 pub spec fn Meter.takes_receipt(self, receipt: [u8]) -> Bool {
@@ -455,24 +424,6 @@ fn Meter.accept_receipt(edit self, payload: [u8]) -> MeterEvent fails Refusal {
   }
 
   id = LogId.decode(payload) else fail :malformed(@address)
-  edit held = @held else fail :stale_receipt
-  is_whole = id.size == held.log.bytes.size
-  if not is_whole and id.size != held.answered { fail :stale_receipt }
-  if id != LogId(held.log.number, held.log.bytes[..id.size]) { fail :stale_receipt }
-  if is_whole {
-    @held = none
-    return :log_released(id.number)
-  }
-
-  held.continue_after(id.size)
-  :log_continued(held.log.number)
-}
-
-fn HeldLog.continue_after(edit self, released: LogSize) {
-  require released <= @log.bytes.size
-
-  @answered = none
-  @log.number = @log.number +% 1
-  @log.bytes.remove_range(0, released)
-  @log.bytes.shrink_to_fit()
+  if not @held.release(id) { fail :stale_receipt }
+  if @log() is some(rest) { :log_continued(rest.number) } else { :log_released(id.number) }
 }
