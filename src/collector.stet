@@ -61,9 +61,8 @@ pub spec fn Collector.open_turn(self) -> TurnNumber? { @collection?.open_turn }
 
 pub spec fn Collector.answer(self) -> Answer? { @collection?.answer }
 
-// Whether all the bytes that it holds under that log's id are that log's own, in their own places.
-pub spec fn Collector.agrees_with(self, log: MeterLog) -> Bool {
-  if @download is some(download) { download.agrees_with(log) }
+pub spec fn Collector.has_no_wrong_byte_of(self, log: MeterLog) -> Bool {
+  if @download is some(download) { download.has_no_wrong_byte_of(log) }
 }
 
 pub fn Collector.start(edit self, patience: Patience) {
@@ -128,12 +127,14 @@ pub fn Collector.take_turn(edit self, turn: TurnNumber, plan: PlanName?) -> Orde
   }
 
   claim every log: MeterLog {
-    if (old self).agrees_with(log) { @agrees_with(log) }
+    if (old self).has_no_wrong_byte_of(log) { @has_no_wrong_byte_of(log) }
   }
 
   claim if result is some(:end(ending)) and ending.outcome is :handed_over(handed) {
     (old self).answer()?.piece?.id == LogId.of(handed) and every log: MeterLog {
-      if (old self).agrees_with(log) and LogId.of(log) == LogId.of(handed) { handed == log }
+      if (old self).has_no_wrong_byte_of(log) and LogId.of(log) == LogId.of(handed) {
+        handed == log
+      }
     }
   }
 

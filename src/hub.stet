@@ -39,7 +39,7 @@ pub type Hub {
   // Only `receive` brings bytes in, moves them, or puts them under another id.
   claim every pub method except [receive] {
     every meter: Address, log: MeterLog {
-      if (old self).agrees_with(meter, log) { @agrees_with(meter, log) }
+      if (old self).has_no_wrong_byte_of(meter, log) { @has_no_wrong_byte_of(meter, log) }
     }
   }
 
@@ -90,8 +90,8 @@ spec fn Hub.open_turn(self, meter: Address) -> TurnNumber? { (try @collector(met
 
 spec fn Hub.answer(self, meter: Address) -> Answer? { (try @collector(meter)).answer() }
 
-spec fn Hub.agrees_with(self, meter: Address, log: MeterLog) -> Bool {
-  if @collector(meter) is some(collector) { collector.agrees_with(log) }
+spec fn Hub.has_no_wrong_byte_of(self, meter: Address, log: MeterLog) -> Bool {
+  if @collector(meter) is some(collector) { collector.has_no_wrong_byte_of(log) }
 }
 
 spec fn Hub.has_same_collectors(self, before: Hub, but: Address) -> Bool {
@@ -206,7 +206,9 @@ pub fn Hub.take_turn(edit self, meter: Address, start: Slot = 0) -> Turn fails N
   // id were from one log, it's that log, byte for byte.
   claim if succeeds and result is :ended(ending) and ending.outcome is :handed_over(handed) {
     (old self).answer(meter)?.piece?.id == LogId.of(handed) and every log: MeterLog {
-      if (old self).agrees_with(meter, log) and LogId.of(log) == LogId.of(handed) { handed == log }
+      if (old self).has_no_wrong_byte_of(meter, log) and LogId.of(log) == LogId.of(handed) {
+        handed == log
+      }
     }
   }
 
@@ -309,13 +311,15 @@ pub fn Hub.receive<S: Iterator of Symbol>(edit self, take signal: S) -> HubEvent
   claim every meter: Address, log: MeterLog {
     is_answer_right = if succeeds and result == :answered(meter) {
       @answer(meter) is some(answer)
-        and answer.agrees_with(log)
+        and answer.has_no_wrong_byte_of(log)
         and not ((old self).download(meter) is some(earlier)
           and answer.piece is some(piece)
-          and earlier.is_misled_by(piece, log))
+          and earlier.is_wrongly_carried_into(log, piece))
     }
 
-    if (old self).agrees_with(meter, log) and is_answer_right { @agrees_with(meter, log) }
+    if (old self).has_no_wrong_byte_of(meter, log) and is_answer_right {
+      @has_no_wrong_byte_of(meter, log)
+    }
   }
 
   // If a reading names a plan, that checksum covered the whole of the hub's own plan for that

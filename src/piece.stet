@@ -87,7 +87,7 @@ pub spec fn Piece.is_from(self, log: MeterLog) -> Bool {
 // The piece is none if the meter has no log.
 pub data Answer { turn: TurnNumber, piece: Piece? }
 
-pub spec fn Answer.agrees_with(self, log: MeterLog) -> Bool {
+pub spec fn Answer.has_no_wrong_byte_of(self, log: MeterLog) -> Bool {
   if @piece is some(piece) and piece.id == LogId.of(log) { piece.is_from(log) }
 }
 
