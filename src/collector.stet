@@ -20,7 +20,7 @@ pub type Collector {
   // Any bytes that it holds are of the log that it last heard of, and that isn't the confirmed one.
   claim if @download is some(download) {
     download.id != @last_confirmed
-      and if @collection?.answer is some(answer) { answer.piece?.id == download.id }
+      and if @collection?.reply is some(reply) { reply.log == download.id }
   }
 
 type Collection {
@@ -31,10 +31,13 @@ type Collection {
   open_turn: TurnNumber? = none,
 
   // What the hub has heard from the meter since that turn began.
-  answer: Answer? = none,
+  reply: Reply? = none,
   heard: Heard = :nothing,
   has_sounded: Bool = false,
 }
+
+// Which log an answer said that the meter has, if any. The piece's bytes go in the download.
+pub data Reply { log: LogId? }
 
 // `gave_up` has how many of the log's bytes the hub is keeping for the next collection.
 pub type Outcome = handed_over(MeterLog) | nothing_new | gave_up(LogSize)
@@ -59,7 +62,7 @@ pub spec fn Collector.turns_left(self) -> Int? { (try @collection).tally.turns_l
 
 pub spec fn Collector.open_turn(self) -> TurnNumber? { @collection?.open_turn }
 
-pub spec fn Collector.answer(self) -> Answer? { @collection?.answer }
+pub spec fn Collector.reply(self) -> Reply? { @collection?.reply }
 
 pub spec fn Collector.has_no_wrong_byte_of(self, log: MeterLog) -> Bool {
   if @download is some(download) { download.has_no_wrong_byte_of(log) }
@@ -92,14 +95,15 @@ pub fn Collector.hear(edit self, take answer: Answer, is_by_maps: Bool) -> Bool 
     :in_fallback(answer.piece?.bytes.size else 0)
   }
 
+  collection.reply = Reply { log: answer.piece?.id }
+
   // The piece is kept at once, since this collection may be replaced before its next turn.
-  @download = with_piece(@download.take(), answer.piece, @last_confirmed)
-  collection.answer = answer
+  @download = with_piece(@download.take(), take answer.piece, @last_confirmed)
   true
 }
 
 // Returns none if the meter has no log that's still wanted.
-fn with_piece(take earlier: Download?, answered: Piece?, confirmed: LogId?) -> Download? {
+fn with_piece(take earlier: Download?, take answered: Piece?, confirmed: LogId?) -> Download? {
   piece = try answered
   if piece.id == confirmed { return none }
   var download = earlier else Download(piece.id)
@@ -121,7 +125,7 @@ pub fn Collector.take_turn(edit self, turn: TurnNumber, plan: PlanName?) -> Orde
     @turns_left() is some(left) and (old self).turns_left() == left + 1
   }
 
-  claim @answer() is none and (@collection is none or @open_turn() == turn)
+  claim @reply() is none and (@collection is none or @open_turn() == turn)
   claim if result is some(:ask(request)) {
     request.turn == turn and request.follows(@download?.bytes else [])
   }
@@ -131,7 +135,7 @@ pub fn Collector.take_turn(edit self, turn: TurnNumber, plan: PlanName?) -> Orde
   }
 
   claim if result is some(:end(ending)) and ending.outcome is :handed_over(handed) {
-    (old self).answer()?.piece?.id == LogId.of(handed) and every log: MeterLog {
+    (old self).reply()?.log == LogId.of(handed) and every log: MeterLog {
       if (old self).has_no_wrong_byte_of(log) and LogId.of(log) == LogId.of(handed) {
         handed == log
       }
@@ -147,14 +151,14 @@ pub fn Collector.take_turn(edit self, turn: TurnNumber, plan: PlanName?) -> Orde
   }
 
   var collection = try @collection.take()
-  if collection.answer is some(answer) and @outcome_of(answer) is some(outcome) {
+  if collection.reply is some(reply) and @outcome_of(reply) is some(outcome) {
     return end(outcome, collection.tally)
   }
 
   held: LogSize = @fetched().size
-  order = if collection.answer?.piece is some(piece) and piece.id == @last_confirmed {
+  order = if collection.reply?.log is some(id) and id == @last_confirmed {
     collection.tactics = Tactics()
-    Order.send_receipt(piece.id)
+    Order.send_receipt(id)
   } else {
     collection.next_order(turn, @fetched(), plan)
   }
@@ -186,11 +190,11 @@ fn Collection.next_order(edit self, turn: TurnNumber, fetched: [u8], plan: PlanN
 }
 
 // Returns an outcome if this answer ends the collection.
-fn Collector.outcome_of(edit self, answer: Answer) -> Outcome? {
-  piece = answer.piece else return :nothing_new
+fn Collector.outcome_of(edit self, reply: Reply) -> Outcome? {
+  id = reply.log else return :nothing_new
   edit download = try @download
   whole = try download.finish()
-  @last_handed_over = piece.id
+  @last_handed_over = id
   :handed_over(whole)
 }
 

@@ -4,7 +4,7 @@
 must not panic
 
 import ./band { Slot, Symbol, slots }
-import ./collector { Collector, Ending }
+import ./collector { Collector, Ending, Reply }
 import ./download { Download }
 import ./frame { Transmission }
 import ./header { Address, Header, header_size }
@@ -85,10 +85,10 @@ spec fn Hub.last_confirmed(self, meter: Address) -> LogId? { @collector(meter)?.
 // A bound on the turns that a meter's collection has left, or none if none is running.
 pub spec fn Hub.turns_left(self, meter: Address) -> Int? { (try @collector(meter)).turns_left() }
 
-// The number that an answer has to have, and the answer that the hub has taken in this turn.
+// The number that an answer has to have, and what the one that was taken in this turn said.
 spec fn Hub.open_turn(self, meter: Address) -> TurnNumber? { (try @collector(meter)).open_turn() }
 
-spec fn Hub.answer(self, meter: Address) -> Answer? { (try @collector(meter)).answer() }
+spec fn Hub.reply(self, meter: Address) -> Reply? { (try @collector(meter)).reply() }
 
 spec fn Hub.has_no_wrong_byte_of(self, meter: Address, log: MeterLog) -> Bool {
   if @collector(meter) is some(collector) { collector.has_no_wrong_byte_of(log) }
@@ -156,7 +156,7 @@ pub fn Hub.collect(edit self, meter: Address, patience: Patience = 40) {
 
   // It keeps every byte, but has heard nothing from the meter, and takes no answer to an old turn.
   claim identical(@download(meter), (old self).download(meter))
-  claim @answer(meter) is none and @open_turn(meter) is none
+  claim @reply(meter) is none and @open_turn(meter) is none
   claim identical(@links, old @links) and @has_same_collectors(old self, but: meter)
 
   @collectors.get_or_insert(meter, Collector()).start(patience)
@@ -186,7 +186,7 @@ pub fn Hub.take_turn(edit self, meter: Address, start: Slot = 0) -> Turn fails N
 
   // Each turn has a new number, and begins with no answer.
   claim if succeeds {
-    @next_turn == (old @next_turn + 1) % (1 << 32) and @answer(meter) is none
+    @next_turn == (old @next_turn + 1) % (1 << 32) and @reply(meter) is none
   }
 
   // A request has that number, asks for what follows the hub's bytes, and is one that a meter
@@ -205,7 +205,7 @@ pub fn Hub.take_turn(edit self, meter: Address, start: Slot = 0) -> Turn fails N
   // A log that's handed over is the one that the latest turn's answer named. If the pieces with its
   // id were from one log, it's that log, byte for byte.
   claim if succeeds and result is :ended(ending) and ending.outcome is :handed_over(handed) {
-    (old self).answer(meter)?.piece?.id == LogId.of(handed) and every log: MeterLog {
+    (old self).reply(meter)?.log == LogId.of(handed) and every log: MeterLog {
       if (old self).has_no_wrong_byte_of(meter, log) and LogId.of(log) == LogId.of(handed) {
         handed == log
       }
@@ -295,22 +295,24 @@ pub fn Hub.receive<S: Iterator of Symbol>(edit self, take signal: S) -> HubEvent
       and last frame.checked_payload(header, _, _) returned payload
       and Answer.decode(payload) is some(answer)
       and answer.turn == (old self).open_turn(meter)
-      and @answer(meter) == answer
+      and @reply(meter) == Reply { log: answer.piece?.id }
       and @has_same_collectors(old self, but: meter)
   }
 
   // If its piece comes next, the hub keeps that and all that it had, however the log has grown.
-  claim if succeeds and result is :answered(meter) and @answer(meter)?.piece is some(piece) {
-    if (old self).download(meter) is some(earlier) and earlier.is_followed_by(piece) {
-      piece.id == @last_confirmed(meter) or @download(meter)?.bytes == earlier.bytes + piece.bytes
-    }
+  claim if succeeds and result is :answered(meter) and (old self).download(meter) is some(earlier) {
+    last frame.checked_payload returned payload
+      and if Answer.decode(payload)?.piece is some(piece) and earlier.is_followed_by(piece) {
+        piece.id == @last_confirmed(meter) or @download(meter)?.bytes == earlier.bytes + piece.bytes
+      }
   }
 
   // So the hub holds no wrong byte of a log, unless that answer has one, or carries on from bytes
   // that aren't the log's.
   claim every meter: Address, log: MeterLog {
     is_answer_right = if succeeds and result == :answered(meter) {
-      @answer(meter) is some(answer)
+      last frame.checked_payload returned payload
+        and Answer.decode(payload) is some(answer)
         and answer.has_no_wrong_byte_of(log)
         and not ((old self).download(meter) is some(earlier)
           and answer.piece is some(piece)
