@@ -44,6 +44,9 @@ pub type Outcome = handed_over(MeterLog) | nothing_new | gave_up(LogSize)
 
 pub data Ending { outcome: Outcome, turns: Size, soundings: Size }
 
+// Where a collection stands once a turn is closed.
+type Standing = fetching | owes_receipt(LogId) | over(Outcome)
+
 // What the hub is to do in a turn.
 pub type Order =
   | ask(PieceRequest)
@@ -79,7 +82,7 @@ pub fn Collector.confirm(edit self, id: LogId) -> Bool {
 
   if @last_handed_over != id { return false }
   @last_confirmed = id
-  if @download?.id == id { @download = none }
+  drop_if_confirmed(edit @download, @last_confirmed)
   true
 }
 
@@ -98,25 +101,30 @@ pub fn Collector.hear(edit self, take answer: Answer, is_by_maps: Bool) -> Bool 
   collection.reply = Reply { log: answer.piece?.id }
 
   // The piece is kept at once, since this collection may be replaced before its next turn.
-  @download = with_piece(@download.take(), take answer.piece, @last_confirmed)
+  @download = with_piece(@download.take(), take answer.piece)
+  drop_if_confirmed(edit @download, @last_confirmed)
   true
 }
 
-// Returns none if the meter has no log that's still wanted.
-fn with_piece(take earlier: Download?, take answered: Piece?, confirmed: LogId?) -> Download? {
-  piece = try answered
-  if piece.id == confirmed { return none }
+// Returns none if the meter has no log.
+fn with_piece(take earlier: Download?, take answered: Piece?) -> Download? {
+  piece = try take answered
   var download = earlier else Download(piece.id)
   download.add(piece)
   download
+}
+
+// The caller has stored the confirmed log, so the hub spends no memory on it.
+fn drop_if_confirmed(edit download: Download?, confirmed: LogId?) {
+  if download?.id == confirmed { download = none }
 }
 
 pub fn Collector.hear_sounding(edit self) {
   if edit @collection is some(collection) { collection.has_sounded = true }
 }
 
-// Closes the latest turn, and decides on the next. `plan` is the name of the hub's plan for the
-// meter. Returns none if no collection is running.
+// Returns what to do next, or none if no collection is running. `plan` is the name of the hub's
+// plan for the meter.
 pub fn Collector.take_turn(edit self, turn: TurnNumber, plan: PlanName?) -> Order? {
   claim (result is none) == (old @collection is none)
   claim if result is none or result is some(:end(_)) {
@@ -151,25 +159,31 @@ pub fn Collector.take_turn(edit self, turn: TurnNumber, plan: PlanName?) -> Orde
   }
 
   var collection = try @collection.take()
-  if collection.reply is some(reply) and @outcome_of(reply) is some(outcome) {
-    return end(outcome, collection.tally)
+  order = match @close_turn(collection.reply) {
+    :fetching => collection.order_to_fetch(turn, @fetched(), plan)
+    :owes_receipt(id) => collection.order_receipt(id)
+    :over(outcome) => return collection.end(outcome)
   }
 
   held: LogSize = @fetched().size
-  order = if collection.reply?.log is some(id) and id == @last_confirmed {
-    collection.tactics = Tactics()
-    Order.send_receipt(id)
-  } else {
-    collection.next_order(turn, @fetched(), plan)
-  }
-
-  tally = collection.tally.with_turn(held, is_sounding: order is :ask_for_sounding)
-    else return end(:gave_up(held), collection.tally)
-  @collection = Collection { tally, tactics: collection.tactics, open_turn: turn }
+  next = collection.with_turn(turn, order, held) else return collection.end(:gave_up(held))
+  @collection = next
   order
 }
 
-fn Collection.next_order(edit self, turn: TurnNumber, fetched: [u8], plan: PlanName?) -> Order {
+// Acts on the latest turn's reply, if one came. This is where a whole log is handed over.
+fn Collector.close_turn(edit self, reply: Reply?) -> Standing {
+  Reply { log } = reply else return :fetching
+  id = log else return :over(:nothing_new)
+  if id == @last_confirmed { return :owes_receipt(id) }
+
+  edit download = @download else return :fetching
+  whole = download.finish() else return :fetching
+  @last_handed_over = id
+  :over(:handed_over(whole))
+}
+
+fn Collection.order_to_fetch(edit self, turn: TurnNumber, fetched: [u8], plan: PlanName?) -> Order {
   require fetched.size <= max_log
 
   move = @tactics.next_move(@heard, @has_sounded, has_plan: plan is not none)
@@ -189,15 +203,18 @@ fn Collection.next_order(edit self, turn: TurnNumber, fetched: [u8], plan: PlanN
   }
 }
 
-// Returns an outcome if this answer ends the collection.
-fn Collector.outcome_of(edit self, reply: Reply) -> Outcome? {
-  id = reply.log else return :nothing_new
-  edit download = try @download
-  whole = try download.finish()
-  @last_handed_over = id
-  :handed_over(whole)
+// A receipt gets no answer, so the tactics start afresh, and don't take that for a loss.
+fn Collection.order_receipt(edit self, id: LogId) -> Order {
+  @tactics = Tactics()
+  :send_receipt(id)
 }
 
-fn end(take outcome: Outcome, tally: Tally) -> Order {
-  :end(Ending { outcome, turns: tally.turns, soundings: tally.soundings })
+// Returns the collection with one more turn counted and open, or none if it's time to give up.
+fn Collection.with_turn(self, turn: TurnNumber, order: Order, held: LogSize) -> Collection? {
+  tally = try @tally.with_turn(held, is_sounding: order is :ask_for_sounding)
+  Collection { tally, tactics: @tactics, open_turn: turn }
+}
+
+fn Collection.end(self, take outcome: Outcome) -> Order {
+  :end(Ending { outcome, turns: @tally.turns, soundings: @tally.soundings })
 }
