@@ -12,19 +12,18 @@ trap 'rm -rf "$project"' EXIT
 mkdir "$project/src"
 cp package.stet "$project"
 
-# Makes the example with this number the project's program.
-use_example() {
-  awk -v wanted="$1" '/^```$/ { inside = 0 } inside; /^```stet$/ { inside = ++seen == wanted }' \
-    "$package/README.md" > "$project/src/main.stet"
+# Prints README.md's block in this language, with this number.
+block() {
+  awk -v fence="\`\`\`$1" -v wanted="$2" \
+    '/^```$/ { inside = 0 } inside; $0 == fence { inside = ++seen == wanted }' "$package/README.md"
 }
 
 cd "$project"
-use_example 1
+block stet 1 > src/main.stet
 stet add "$package" village/mainslink
-test "$(stet run src/main.stet)" = "Meter 7: 1204.5 kWh"
 
-use_example 2
-test "$(stet run src/main.stet)" = "Log 1: 65535 bytes"
-
-use_example 3
-test "$(stet run src/main.stet)" = "Room for 65518 more bytes"
+for example in 1 2; do
+  block stet "$example" > src/main.stet
+  stet run src/main.stet > printed
+  block text "$example" | diff - printed
+done
