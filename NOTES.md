@@ -25,26 +25,10 @@
     has fetched, during a collection or after one that gave up.
 
 ## Other rules that a user would notice
-- The package works on one point for each carrier of each symbol. The modem chip below it does the
-  FFT, finds the start of a frame and the mains' zero crossing, and corrects each carrier's gain and
-  phase.
-- Each meter says how many maps it has room for, from 1 to 16. Only its readings and the pieces
-  of its log use them.
-- The hub chooses the safety margin, which is 3 dB by default.
-- Frames aren't signed. Checksums catch noise, but anyone on the wire could forge a reading or a map.
-- A frame carries at most 4,095 bytes, since its header has 12 bits for the size.
-- A carrier holds from 0 to 10 bits. There's no error-correcting code, so one wrong point loses a
-  mapped frame. Outside a collection, nothing is sent again unless the caller does it.
-- A sounding takes 0.66 s. It only sees the noise of that time, so an appliance that starts later
-  calls for another.
-- A meter drops its plan when it sounds the line, and the hub keeps only the plan from the last
-  whole sounding that it heard, whatever its number.
 - A line whose plan would be no faster than the fallback mode gets no plan.
-- A meter refuses an offer that's too large from its header alone. It does the same, as
-  `:malformed`, with a request or a receipt that announces more than the hub ever puts in one.
-- An offer is only refused as stale if nothing else is wrong with it.
-- The hub answers any meter's sounding, and keeps what it learns until `forget`. It saves nothing
-  across a restart.
+- A meter refuses an offer that's too large from its header alone. It only refuses one as stale if
+  nothing else is wrong with it.
+- The hub answers any meter's sounding, and keeps what it learns until `forget`.
 - A meter's slots are counted from its own mains, so it may be on any phase.
 - A collection also gives up if starting afresh has left it with fewer bytes as many times as its
   limit on idle turns. Otherwise a meter that kept restarting with new logs could keep it going
@@ -54,13 +38,9 @@
 - An ending counts the soundings that its collection asked for, even those that were lost.
 - After sending a receipt again, a collection asks the meter what it has. So it finds nothing new
   only once the meter has let the log go, and it collects the next log if the meter has one by then.
-- Starting a collection for a meter that's in one begins the counts again, and keeps the bytes. It
-  hands nothing over until it has heard from the meter itself.
+- Starting a collection for a meter that's in one begins the counts again, and keeps the bytes.
+- A collection hands nothing over until it has heard from the meter itself. So a log that its meter
+  has lost isn't handed over again, even if it was never confirmed.
 - The last log that was handed over may be confirmed more than once, to get another receipt.
-- A meter refuses a receipt for a log that it doesn't have as `:stale_receipt`, even if it has just
-  let that log go.
 - A meter's latest answer is the last piece that it made, even if that was empty, was never heard, or
   answered a repeated request.
-- A hub that restarts without its saved turn number may be brought an earlier log by a delayed answer,
-  though never a wrong or a mixed one.
-- A log that its meter has lost isn't handed over again, even if it was never confirmed.
